@@ -1,10 +1,13 @@
 // Finds the way to the latest edition that takes the fewest bytes.
+import sha256
 import ./editions { Digest }
 
 part proofs/planner
 
 // A file that a ship can download: a sealed patch, a shortcut or, from edition 0, a full copy.
 pub data Part { from: Size, to: Size, size: Size, checksum: Digest } where from < to
+
+pub fn Part.matches(self, contents: [u8]) -> Bool { sha256.sha256(contents) == @checksum }
 
 // The edition that a ship holds once it has applied `steps`.
 pub spec fn reached(held: Int, steps: [Part]) -> Int {

@@ -1,0 +1,128 @@
+// The shore office's folder:
+//
+//   catalog              what has been published
+//   parts/FROM-TO.patch  each sealed patch, shortcut and full copy
+//
+// A change writes its new parts, then replaces the catalog, and only then removes the parts that
+// are no longer listed. Wherever it's cut off, the catalog has all of its parts.
+import bytes
+import error
+import file_changes
+import file_trees
+import io
+import sha256
+import ./catalog { Catalog }
+import ./checked
+import ./editions { Edition, Patch, Table, digest_of }
+import ./planner { Part }
+import ./rows { Changes, Rows, apply, difference }
+
+// Other commands wait for an open office, unless both only read.
+pub type Office { folder: Path, pub readonly catalog: Catalog, lock: io.Lock }
+
+pub fn create(folder: Path) {
+  io.make_folders(folder)
+  _lock = io.lock("{folder}/")
+  if not io.list_names(folder).all(name => file_trees.is_unfinished(name)) {
+    fail error.other("a new office needs an empty folder, and {folder} isn't one")
+  }
+
+  save_catalog(folder, Catalog())
+}
+
+pub fn open_to_read(folder: Path) -> Office { open(folder, io.lock("{folder}/", shared: true)) }
+
+// Runs `work` on the office, and then publishes what it did. The catalog is saved even if it's the
+// same, since a run that was cut off may have left it visible but not yet on the disk.
+pub fn change<T: Owned, E>(folder: Path, work: fn(edit Office) -> T fails E) -> T {
+  var office = open(folder, io.lock("{folder}/"))
+  io.make_folders("{folder}/parts")
+  outcome = work(edit office)
+  save_catalog(folder, office.catalog)
+  office.remove_unlisted_parts()
+  outcome
+}
+
+fn open(folder: Path, take lock: io.Lock) -> Office {
+  file = io.read("{folder}/catalog") catch io.Error { reason: :missing, .. } {
+    fail error.other("{folder} isn't an office, since it has no catalog")
+  }
+
+  catalog = decode_catalog(file) else fail error.other("the catalog in {folder} is damaged")
+  Office { folder, catalog, lock }
+}
+
+fn decode_catalog(file: [u8]) -> Catalog? { bytes.try_decode<Catalog>(try checked.unwrap(file)) }
+
+fn save_catalog(folder: Path, catalog: Catalog) {
+  io.save("{folder}/catalog", checked.wrap(bytes.encode(catalog)))
+}
+
+// Makes `rows` the next edition, and returns its patch. Returns none if they're the latest
+// edition's rows, so it's safe to seal again after a run whose outcome is unknown.
+pub fn Office.seal(edit self, rows: Rows) -> Part? {
+  previous = @table_at(@catalog.latest())
+  changes = difference(previous.rows, rows)
+  if changes.is_empty() { return none }
+
+  next = Edition { number: previous.edition.number + 1, digest: digest_of(rows) }
+  patch = @write_part(Patch { from: previous.edition, to: next, changes })
+  full_copy = Patch { from: @catalog.edition(0), to: next, changes: difference(Rows(), rows) }
+  @catalog.seal(next.digest, patch, @write_part(full_copy))
+  patch
+}
+
+pub fn Office.check_edition(self, number: Size) {
+  latest = @catalog.latest()
+  if number > latest {
+    fail error.other("there's no edition {number}, as the latest is {latest}")
+  }
+}
+
+// Builds an edition from the sealed patches.
+pub fn Office.table_at(self, number: Size) -> Table {
+  @check_edition(number)
+  var rows = Rows()
+  for sealed in @catalog.sealed[..number] { apply(edit rows, @read_changes(sealed.patch)) }
+
+  built = Table(number, rows)
+  if built.edition != @catalog.edition(number) { panic("the patches don't give edition {number}") }
+  built
+}
+
+fn file_name(part: Part) -> Text { "{part.from}-{part.to}.patch" }
+
+fn Office.path_of(self, part: Part) -> Path { "{@folder}/parts/{file_name(part)}" }
+
+fn Office.read_part(self, part: Part) -> List<u8> {
+  contents = io.read(@path_of(part))
+  if not part.matches(contents) { fail error.other("{@path_of(part)} is damaged") }
+  contents
+}
+
+fn Office.read_changes(self, part: Part) -> Changes {
+  patch = Patch.decode(@read_part(part)) else fail error.other("{@path_of(part)} isn't a patch")
+  patch.changes
+}
+
+fn Office.write_part(self, patch: Patch) -> Part {
+  contents = patch.encode()
+  part = Part {
+    from: patch.from.number,
+    to: patch.to.number,
+    size: contents.size,
+    checksum: sha256.sha256(contents),
+  }
+
+  io.save(@path_of(part), contents)
+  part
+}
+
+fn Office.remove_unlisted_parts(self) {
+  listed = Set.of(@catalog.kept().map(part => file_name(part)))
+  for name in io.list_names("{@folder}/parts") {
+    if name.ends_with(".patch") and not listed.has(name) { io.remove("{@folder}/parts/{name}") }
+  }
+
+  _ = file_changes.remove_temps("{@folder}/parts")
+}
