@@ -1,14 +1,16 @@
 // What the office has published. A part's file counts only once it's listed here.
 import bytes { Bytes }
 import ./editions { Digest, Edition, Table }
-import ./planner { Part }
+import ./planner { Part, bytes_of, cheapest_route, is_route }
+import ./plans { Plan }
 
 // An edition, and the patch that leads to it from the one before.
 pub data Sealed { digest: Digest, patch: Part }
 
 pub type Catalog {
-  pub readonly sealed: List<Sealed> = [],  // Edition 1 is first.
-  pub readonly full_copy: Part? = none,    // This is of the latest edition.
+  pub readonly sealed: List<Sealed> = [],       // Edition 1 is first.
+  pub readonly full_copy: Part? = none,         // This is of the latest edition.
+  pub readonly fleet: Map<Text, Size> = Map(),  // The edition that each ship last reported.
 }
   // A sealed edition is never changed or dropped.
   claim every method { (old @sealed).is_prefix_of(@sealed) }
@@ -33,6 +35,18 @@ pub fn Catalog.kept(self) -> List<Part> {
   parts
 }
 
+pub fn Catalog.plan(self, held: Size) -> Plan {
+  require held <= @latest()
+  claim result.start == @edition(held)
+  claim is_route(result.steps, @kept(), held, @latest())
+  claim every other: List<Part> {
+    if is_route(other, @kept(), held, @latest()) { bytes_of(result.steps) <= bytes_of(other) }
+  }
+
+  steps = cheapest_route(@kept(), held, @latest()) else panic("every sealed patch is kept")
+  Plan { start: @edition(held), steps }
+}
+
 pub fn Catalog.seal(edit self, digest: Digest, patch: Part, full_copy: Part) {
   require patch.from == @latest() and patch.to == patch.from + 1
   require full_copy.from == 0 and full_copy.to == patch.to
@@ -40,3 +54,12 @@ pub fn Catalog.seal(edit self, digest: Digest, patch: Part, full_copy: Part) {
   @sealed.push(Sealed { digest, patch })
   @full_copy = full_copy
 }
+
+pub fn Catalog.report(edit self, ship: Str, held: Size) {
+  require held <= @latest()
+
+  @fleet[ship] = held
+}
+
+// Returns false if there's no such ship.
+pub fn Catalog.retire(edit self, ship: Str) -> Bool { @fleet.swap_remove(ship) is not none }

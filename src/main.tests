@@ -77,13 +77,60 @@ test "nothing is sealed on top of damage" with scenarios {
   })
 }
 
+test "a plan takes the patch or the full copy, whichever is smaller" with scenarios {
+  with_office(() => {
+    expect ok("office shore plan 2") == "edition 2 needs no download\n"
+    _ = ok("office shore seal calm.csv")
+    _ = ok("office shore seal after.csv")
+    expect ok("office shore plan 3 --out plan")
+      == "edition 3 to 4: 106 bytes in 1 step\n  patch 3 to 4: 106 bytes\n"
+    expect ok("office shore plan 2")
+      == "edition 2 to 4: 170 bytes in 1 step\n  full copy of 4: 170 bytes\n"
+    expect run_command("office shore plan 5") == refused("there's no edition 5, as the latest is 4")
+    expect run_command("office shore plan 3 --out shore/catalog")
+      == refused("a plan can't be saved in the office's folder")
+  })
+}
+
+test "the office knows what each ship last reported" with scenarios {
+  with_office(() => {
+    expect ok("office shore report 'Southern Pearl' 1") == "Southern Pearl holds edition 1\n"
+    for report in ["Kwai 1", "Kwai 2", "Aranui 0", "Taporo 2"] {
+      _ = ok("office shore report {report}")
+    }
+
+    expect ok("office shore retire Taporo") == "retired Taporo\n"
+    expect ok("office shore status") == """
+      latest edition: 2
+      sealed patches: 298 bytes
+      full copy: 139 bytes
+      ships: 3
+        Aranui: edition 0, 139 bytes to download
+        Kwai: edition 2, 0 bytes to download
+        Southern Pearl: edition 1, 128 bytes to download
+
+      """
+    expect read_file_bytes("shore/parts/0-2.patch")?.size == 139
+    expect read_file_bytes("shore/parts/1-2.patch")?.size == 128
+    expect run_command("office shore retire Taporo") == refused("no ship is named Taporo")
+    expect run_command("office shore report Kwai 3")
+      == refused("there's no edition 3, as the latest is 2")
+    expect run_command("office shore report {each("Kwai -1", "' ' 1", "'a\nb' 1")}").exit_code == 2
+  })
+}
+
 table OfficeCommand | arguments: Str {
   seal_after        | "office shore seal after.csv"
   seal_calm         | "office shore seal calm.csv"
+  report            | "office shore report Kwai 1"
   export            | "office shore export"
 }
 
-const office_reads: List<Text> = ["office shore export", "office shore export 2"]
+const office_reads: List<Text> = [
+  "office shore status",
+  "office shore export",
+  "office shore export 2",
+]
 
 test "two of the office's commands at once act as if one ran first" (
   first: OfficeCommand,
@@ -93,5 +140,10 @@ test "two of the office's commands at once act as if one ran first" (
 }
 
 test "whatever fails, the office's change is made whole or not at all" with scenarios {
-  with_office(() => check_all_or_nothing("office shore seal after.csv", reads: office_reads))
+  with_office(
+    () => check_all_or_nothing(
+      "office shore {each("seal after.csv", "report Kwai 1")}",
+      reads: office_reads,
+    )
+  )
 }

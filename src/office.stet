@@ -15,6 +15,7 @@ import ./catalog { Catalog }
 import ./checked
 import ./editions { Edition, Patch, Table, digest_of }
 import ./planner { Part }
+import ./plans { Plan }
 import ./rows { Changes, Rows, apply, difference }
 
 // Other commands wait for an open office, unless both only read.
@@ -72,7 +73,21 @@ pub fn Office.seal(edit self, rows: Rows) -> Part? {
   patch
 }
 
-pub fn Office.check_edition(self, number: Size) {
+pub fn Office.report(edit self, ship: Str, held: Size) {
+  @check_edition(held)
+  @catalog.report(ship, held)
+}
+
+pub fn Office.retire(edit self, ship: Str) {
+  if not @catalog.retire(ship) { fail error.other("no ship is named {ship}") }
+}
+
+pub fn Office.plan(self, held: Size) -> Plan {
+  @check_edition(held)
+  @catalog.plan(held)
+}
+
+fn Office.check_edition(self, number: Size) {
   latest = @catalog.latest()
   if number > latest {
     fail error.other("there's no edition {number}, as the latest is {latest}")

@@ -2,15 +2,30 @@
 import cli
 import error
 import io
+import ./catalog { Catalog }
 import ./office
+import ./planner { total_size }
 import ./spreadsheet
 
 pub type Command =
-  | init                    // start an office in an empty folder
-  | seal(csv: cli.File)     // publish a CSV file as the next edition
+  | init  // start an office in an empty folder
+  | seal(csv: cli.File)  // publish a CSV file as the next edition
+  | report(ship: ShipName, edition: Size)  // record which edition a ship holds
+  | retire(ship: ShipName)  // forget a ship
+  | plan(edition: Size, Planning)  // find the smallest download for a ship that holds this edition
   | export(edition: Size?)  // print an edition as CSV, by default the latest
+  | status  // list what's kept, and what each ship has to download
+
+pub data Planning {
+  out: cli.File?,  // save the plan, for the ship to accept
+}
+
+pub type ShipName = Text
+  where not it.is_blank() and not it.char_list().any(c => c.is_unsafe_to_print()),
+    "has to be printable, and not blank"
 
 pub Command is cli.Cli
+pub Planning is cli.Cli { out as "-o --out FILE" }
 
 pub fn run(folder: Path, command: Command) -> Text {
   match command {
@@ -19,6 +34,16 @@ pub fn run(folder: Path, command: Command) -> Text {
       "started an office\n"
     }
     :seal(csv) => seal(folder, csv.path())
+    :report(ship, edition) => {
+      office.change(folder, (edit shore) => shore.report(ship, edition))
+      "{ship} holds edition {edition}\n"
+    }
+    :retire(ship) => {
+      office.change(folder, (edit shore) => shore.retire(ship))
+      "retired {ship}\n"
+    }
+    :plan(edition, planning) => plan(folder, edition, planning.out?.path())
+    :status => status(office.open_to_read(folder).catalog)
     :export(edition) => {
       shore = office.open_to_read(folder)
       spreadsheet.format(shore.table_at(edition else shore.catalog.latest()).rows)
@@ -34,4 +59,31 @@ fn seal(folder: Path, csv: Path) -> Text {
       shore.seal(rows) else return "nothing has changed since edition {shore.catalog.latest()}\n"
     "sealed edition {patch.to}, in a patch of {patch.size} bytes\n"
   })
+}
+
+fn plan(folder: Path, held: Size, out: Path?) -> Text {
+  made = office.open_to_read(folder).plan(held)
+  if out is some(path) {
+    if io.is_within(path, folder) {
+      fail error.other("a plan can't be saved in the office's folder")
+    }
+
+    io.save(path, made.encode())
+  }
+
+  made.describe()
+}
+
+fn status(catalog: Catalog) -> Text {
+  var text = "latest edition: {catalog.latest()}\n"
+  text.add("sealed patches: {catalog.sealed.sum(sealed => sealed.patch.size)} bytes\n")
+  if catalog.full_copy is some(part) { text.add("full copy: {part.size} bytes\n") }
+
+  text.add("ships: {catalog.fleet.size}\n")
+  for ship in catalog.fleet.keys().sorted() {
+    held = catalog.fleet[ship]
+    text.add("  {ship}: edition {held}, {total_size(catalog.plan(held).steps)} bytes to download\n")
+  }
+
+  text
 }

@@ -7,6 +7,12 @@ part proofs/planner
 // A file that a ship can download: a sealed patch, a shortcut or, from edition 0, a full copy.
 pub data Part { from: Size, to: Size, size: Size, checksum: Digest } where from < to
 
+pub fn Part.name(self) -> Text {
+  if @from == 0 { return "full copy of {@to}" }
+  kind = if @to == @from + 1 { "patch" } else { "shortcut" }
+  "{kind} {@from} to {@to}"
+}
+
 pub fn Part.matches(self, contents: [u8]) -> Bool { sha256.sha256(contents) == @checksum }
 
 // The edition that a ship holds once it has applied `steps`.
