@@ -1,4 +1,5 @@
 // Finds the way to the latest edition that takes the fewest bytes.
+import bytes { Bytes }
 import sha256
 import ./editions { Digest }
 
@@ -7,10 +8,13 @@ part proofs/planner
 // A file that a ship can download: a sealed patch, a shortcut or, from edition 0, a full copy.
 pub data Part { from: Size, to: Size, size: Size, checksum: Digest } where from < to
 
-pub fn Part.name(self) -> Text {
-  if @from == 0 { return "full copy of {@to}" }
-  kind = if @to == @from + 1 { "patch" } else { "shortcut" }
-  "{kind} {@from} to {@to}"
+pub Part is Bytes
+
+pub Part is Shown {
+  fn text(self) -> LogLine {
+    if @from == 0 { return "full copy of {@to}" }
+    if @to == @from + 1 { "patch {@from} to {@to}" } else { "shortcut {@from} to {@to}" }
+  }
 }
 
 pub fn Part.matches(self, contents: [u8]) -> Bool { sha256.sha256(contents) == @checksum }

@@ -17,6 +17,6 @@ pub fn Plan.describe(self) -> Text {
   final = @steps.last() else return "edition {@start.number} needs no download\n"
   cost = "{total_size(@steps)} bytes in {@steps.size.with_noun("step", "steps")}"
   var text = "edition {@start.number} to {final.to}: {cost}\n"
-  for step in @steps { text.add("  {step.name()}: {step.size} bytes\n") }
+  for step in @steps { text.add("  {step}: {step.size} bytes\n") }
   text
 }
