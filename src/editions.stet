@@ -13,6 +13,8 @@ pub data Edition { number: Size, digest: Digest }
 pub type Table { pub readonly edition: Edition, pub readonly rows: Rows }
   claim @edition.digest == digest_of(@rows)
 
+pub Table is Bytes
+
 // A sealed patch, a shortcut and a full copy all have this form. A full copy is from edition 0.
 pub data Patch { from: Edition, to: Edition, changes: Changes }
 

@@ -3,6 +3,7 @@ import server/scenarios {
   CommandResult, check_all_or_nothing, check_concurrent, read_file_bytes, remove_file, run_command,
   write_file,
 }
+import ./plans { Plan }
 
 const calm = "port,agent,note\nApia,Tui,berth 2\nNiue,Sione,lighters only\nSuva,Ana,call ahead\n"
 const storm = "port,agent,note\nApia,Tui,closed\nSuva,Ana,closed\n"
@@ -146,4 +147,128 @@ test "whatever fails, the office's change is made whole or not at all" with scen
       reads: office_reads,
     )
   )
+}
+
+// A table that's large beside its patches, in which each edition changes one note.
+fn long_table(edition: Int) -> Text {
+  var text = "port,note\n"
+  for port in 10..40 {
+    text.add("port {port},{if port < 10 + edition { "changed" } else { "as it was" }}\n")
+  }
+
+  text
+}
+
+fn seal(csv: Str) {
+  write_file("next.csv", csv)
+  _ = ok("office shore seal next.csv")
+}
+
+fn accept_plan(ship: Str, held: Int) {
+  _ = ok("office shore plan {held} --out plan")
+  _ = ok("ship {ship} accept plan")
+}
+
+fn finish_plan(ship: Str) {
+  _ = ok("ship {ship} fetch shore")
+  _ = ok("ship {ship} apply")
+}
+
+// Starts with a ship that holds edition 3, and has accepted a plan of two patches.
+fn with_ship(scene: fn()) {
+  with_office(() => {
+    seal(long_table(3))
+    accept_plan("kwai", 0)
+    finish_plan("kwai")
+    seal(long_table(4))
+    seal(long_table(5))
+    accept_plan("kwai", 3)
+    scene()
+  })
+}
+
+test "a ship catches up a little at a time" with scenarios {
+  with_ship(() => {
+    expect ok("ship kwai fetch shore --max-bytes 100")
+      == "fetched 100 bytes\n"
+        + "holds edition 3, with 2 steps left to edition 5 and 100 of 210 bytes fetched\n"
+    expect not ok("ship kwai apply").contains("applied")
+    expect ok("ship kwai export") == long_table(3)
+
+    expect ok("ship kwai fetch shore --max-bytes 10").starts_with("fetched 10 bytes\n")
+    expect ok("ship kwai apply")
+      == "applied patch 3 to 4\n"
+        + "holds edition 4, with 1 step left to edition 5 and 5 of 105 bytes fetched\n"
+    expect ok("ship kwai export") == long_table(4)
+
+    expect ok("ship kwai fetch shore").starts_with("fetched 100 bytes\n")
+    expect ok("ship kwai apply") == "applied patch 4 to 5\nholds edition 5, with no steps left\n"
+    expect ok("ship kwai export") == long_table(5)
+  })
+}
+
+test "a new plan keeps what has been downloaded" with scenarios {
+  with_ship(() => {
+    _ = ok("ship kwai fetch shore --max-bytes 150")
+    seal(long_table(6))
+    accept_plan("kwai", 3)
+    expect ok("ship kwai fetch shore").starts_with("fetched 165 bytes\n")
+    expect ok("ship kwai apply --max-steps 2").contains("holds edition 5, with 1 step left")
+  })
+}
+
+test "a ship refuses a plan for another edition, or from another office" with scenarios {
+  with_ship(() => {
+    _ = ok("office shore plan 4 --out later")
+    expect run_command("ship kwai accept later")
+      == refused("the plan is for edition 4, but this ship holds 3")
+
+    _ = ok("office rival init")
+    for csv in ["calm", "storm", "after", "calm"] { _ = ok("office rival seal {csv}.csv") }
+    _ = ok("office rival plan 3 --out theirs")
+    expect run_command("ship kwai accept theirs")
+      == refused("the plan is for another office's edition 3")
+    expect run_command("ship kwai fetch rival")
+      == refused("this office doesn't have the plan's patch 3 to 4")
+
+    finish_plan("kwai")
+    expect run_command("ship kwai accept plan")
+      == refused("the plan is for edition 3, but this ship holds 5")
+    expect ok("ship kwai export") == long_table(5)
+  })
+}
+
+test "a plan that skips a step is stopped by the patch itself" with scenarios {
+  with_ship(() => {
+    var plan = Plan.decode(read_file_bytes("plan") else []) else panic("the plan was saved")
+    _ = plan.steps.remove(0)
+    write_file("plan", plan.encode())
+    _ = ok("ship kwai accept plan")
+    _ = ok("ship kwai fetch shore")
+    expect run_command("ship kwai apply") == refused("the patch 4 to 5 is for another edition")
+    expect ok("ship kwai export") == long_table(3)
+  })
+}
+
+test "a ship notices damage, and folders that aren't what it was told" with scenarios {
+  with_ship(() => {
+    expect run_command("ship kwai fetch kwai")
+      == refused(`"kwai" isn't an office, since it has no catalog`)
+    expect run_command("ship shore accept plan")
+      == refused("a new ship needs an empty folder, and shore isn't one")
+
+    damage("plan")
+    expect run_command("ship kwai accept plan") == refused(`"plan" isn't a plan, or is damaged`)
+
+    damage("shore/parts/3-4.patch")
+    expect run_command("ship kwai fetch shore")
+      == refused("the download of patch 3 to 4 was damaged, so fetch it again")
+    damage("shore/parts/3-4.patch")  // This flips the bit back.
+    finish_plan("kwai")
+    expect ok("ship kwai export") == long_table(5)
+
+    damage("kwai/ship")
+    expect run_command("ship kwai export")
+      == refused("the table in kwai is damaged, so start again in an empty folder")
+  })
 }

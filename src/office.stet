@@ -31,12 +31,12 @@ pub fn create(folder: Path) {
   save_catalog(folder, Catalog())
 }
 
-pub fn open_to_read(folder: Path) -> Office { open(folder, io.lock("{folder}/", shared: true)) }
+pub fn open_to_read(folder: Path) -> Office { open(folder, is_read_only: true) }
 
 // Runs `work` on the office, and then publishes what it did. The catalog is saved even if it's the
 // same, since a run that was cut off may have left it visible but not yet on the disk.
 pub fn change<T: Owned, E>(folder: Path, work: fn(edit Office) -> T fails E) -> T {
-  var office = open(folder, io.lock("{folder}/"))
+  var office = open(folder, is_read_only: false)
   io.make_folders("{folder}/parts")
   outcome = work(edit office)
   save_catalog(folder, office.catalog)
@@ -44,11 +44,14 @@ pub fn change<T: Owned, E>(folder: Path, work: fn(edit Office) -> T fails E) -> 
   outcome
 }
 
-fn open(folder: Path, take lock: io.Lock) -> Office {
-  file = io.read("{folder}/catalog") catch io.Error { reason: :missing, .. } {
+fn open(folder: Path, is_read_only: Bool) -> Office {
+  // This comes before the lock, or a ship that's told to fetch from itself would wait forever.
+  if not io.exists("{folder}/catalog") {
     fail error.other("{folder} isn't an office, since it has no catalog")
   }
 
+  lock = io.lock("{folder}/", shared: is_read_only)
+  file = io.read("{folder}/catalog")
   catalog = decode_catalog(file) else fail error.other("the catalog in {folder} is damaged")
   Office { folder, catalog, lock }
 }
@@ -103,6 +106,21 @@ pub fn Office.table_at(self, number: Size) -> Table {
   built = Table(number, rows)
   if built.edition != @catalog.edition(number) { panic("the patches don't give edition {number}") }
   built
+}
+
+// A part that a ship is downloading. It outlasts the office's lock, so a slow ship holds nobody up.
+pub type Source { file: io.File }
+
+pub fn Office.source_of(self, part: Part) -> Source {
+  if not @catalog.kept().has(part) {
+    fail error.other("this office doesn't have the plan's {part}")
+  }
+
+  Source { file: io.open(@path_of(part)) }
+}
+
+pub fn Source.read(self, offset: Size, count: Size) -> List<u8> {
+  @file.read_exact(offset, count) else fail error.other("{@file.name} is damaged")
 }
 
 fn file_name(part: Part) -> Text { "{part.from}-{part.to}.patch" }

@@ -1,0 +1,130 @@
+// A ship's folder:
+//
+//   ship        the edition that it holds, and the steps of its plan that are left
+//   downloads/  what has arrived of those steps
+//
+// The rows and the steps share one file, so a step is applied and crossed off at the same moment.
+import bytes { Bytes }
+import error
+import file_trees
+import io
+import ./checked
+import ./downloads { Downloads, piece_size }
+import ./editions { Patch, Table }
+import ./office
+import ./planner { Part }
+import ./plans { Plan }
+
+pub data State { held: Table, steps: List<Part> }
+
+State is Bytes { is_saved = true }
+
+// Other commands wait for an open ship.
+pub type Ship { folder: Path, pub readonly state: State, downloads: Downloads, lock: io.Lock }
+
+pub fn open(folder: Path) -> Ship {
+  lock = io.lock("{folder}/")
+  state = load(folder) else fail error.other("no ship has accepted a plan in {folder}")
+  Ship { folder, state, downloads: Downloads.open("{folder}/downloads"), lock }
+}
+
+// An empty or missing folder is a new ship, which holds edition 0.
+pub fn open_or_start(folder: Path) -> Ship {
+  io.make_folders(folder)
+  lock = io.lock("{folder}/")
+  state = load(folder) else {
+    if not io.list_names(folder).all(name => file_trees.is_unfinished(name)) {
+      fail error.other("a new ship needs an empty folder, and {folder} isn't one")
+    }
+
+    State { held: Table.empty(), steps: [] }
+  }
+
+  Ship { folder, state, downloads: Downloads.open("{folder}/downloads"), lock }
+}
+
+fn load(folder: Path) -> State? {
+  file = io.read("{folder}/ship") catch io.Error { reason: :missing, .. } { return none }
+  state = decode_state(file)
+    else fail error.other("the table in {folder} is damaged, so start again in an empty folder")
+  state
+}
+
+fn decode_state(file: [u8]) -> State? { bytes.try_decode<State>(try checked.unwrap(file)) }
+
+fn Ship.save(edit self) {
+  io.save("{@folder}/ship", checked.wrap(bytes.encode(@state)))
+  @downloads.keep_only(@state.steps)
+}
+
+// The plan takes the place of any earlier one.
+pub fn Ship.accept(edit self, plan: Plan) {
+  held = @state.held.edition
+  if plan.start.number != held.number {
+    fail error.other(
+      "the plan is for edition {plan.start.number}, but this ship holds {held.number}"
+    )
+  }
+
+  if plan.start != held {
+    fail error.other("the plan is for another office's edition {held.number}")
+  }
+
+  @state.steps = plan.steps
+  @save()
+}
+
+pub fn Ship.received(self, part: Part) -> Size { @downloads.received(part) }
+
+// Downloads what the plan still lacks, in order, and returns how many bytes that was.
+pub fn Ship.fetch(edit self, office_folder: Path, max_bytes: Size?) -> Int {
+  claim if succeeds and max_bytes is some(limit) { result <= limit }
+
+  var fetched = 0
+  for part in @state.steps {
+    start = @downloads.received(part)
+    lacking = part.size - start
+    count = if max_bytes is some(limit) { min(lacking, limit - fetched) } else { lacking }
+    if count > 0 {
+      download(edit @downloads, office_folder, part, start, start + count)
+    }
+
+    fetched += count
+    if count < lacking { break }
+
+    // Damage is best found now, while the link is up.
+    _ = @downloads.verified(part)
+  }
+
+  fetched
+}
+
+fn download(edit downloads: Downloads, office_folder: Path, part: Part, start: Size, end: Size) {
+  source = office.open_to_read(office_folder).source_of(part)
+  for offset in start..end by piece_size {
+    downloads.add(part, offset, source.read(offset, min(piece_size, end - offset)))
+  }
+}
+
+// Applies the steps that have arrived, and saves the ship after each. Returns those steps.
+pub fn Ship.apply(edit self, max_steps: Size?) -> List<Part> {
+  var applied = List<Part>()
+  while applied.size != max_steps and @state.steps.first() is some(next) {
+    step = copy next
+    if @downloads.received(step) < step.size { break }
+    @apply_first(step)
+    applied.push(step)
+  }
+
+  // A run that was cut off may have left its last step visible, but not yet on the disk.
+  if applied.is_empty() { @save() }
+  applied
+}
+
+fn Ship.apply_first(edit self, step: Part) {
+  patch = Patch.decode(@downloads.verified(step)) else fail error.other("the {step} can't be read")
+  held = replace(edit @state.held, Table.empty())
+  @state.held = held.patched(patch) catch e { fail error.other("the {step} {e.message}") }
+  _ = @state.steps.remove(0)
+  @save()
+}
