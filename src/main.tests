@@ -272,3 +272,59 @@ test "a ship notices damage, and folders that aren't what it was told" with scen
       == refused("the table in kwai is damaged, so start again in an empty folder")
   })
 }
+
+const ship_reads: List<Text> = ["ship kwai status", "ship kwai export"]
+
+test "whatever fails, a ship accepts a plan or applies a step whole or not at all" with scenarios {
+  with_ship(() => {
+    _ = ok("ship kwai fetch shore --max-bytes 150")
+    seal(calm)
+    _ = ok("office shore plan 3 --out plan")
+    check_all_or_nothing("ship kwai {each("accept plan", "apply")}", reads: ship_reads)
+  })
+}
+
+test "whatever fails, a new ship can start" with scenarios {
+  with_office(() => {
+    _ = ok("office shore plan 0 --out plan")
+    simulate(() => _ = run_command("ship aranui accept plan"))
+    _ = ok("ship aranui accept plan")
+    finish_plan("aranui")
+    expect ok("ship aranui export") == storm
+  })
+}
+
+test "whatever fails, a ship holds a whole edition and can carry on" with scenarios {
+  with_ship(() => {
+    last_apply = simulate(() => {
+      _ = run_command("ship kwai fetch shore --max-bytes 40")
+      _ = run_command("ship kwai fetch shore")
+      run_command("ship kwai apply")
+    })
+
+    scenarios.power_loss()
+    held = ok("ship kwai export")
+    expect [3, 4, 5].any(edition => held == long_table(edition))
+    if last_apply.stdout.contains("holds edition 5") { expect held == long_table(5) }
+
+    finish_plan("kwai")
+    expect ok("ship kwai export") == long_table(5)
+  })
+}
+
+table ShipCommand | arguments: Str {
+  accept          | "ship kwai accept plan"
+  fetch           | "ship kwai fetch shore --max-bytes 30"
+  apply           | "ship kwai apply"
+  status          | "ship kwai status"
+}
+
+test "two of a ship's commands at once act as if one ran first" (
+  first: ShipCommand,
+  second: ShipCommand,
+) with scenarios {
+  with_ship(() => {
+    _ = ok("ship kwai fetch shore --max-bytes 190")
+    check_concurrent(first.arguments, second.arguments, reads: ship_reads)
+  })
+}
