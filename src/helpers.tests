@@ -1,5 +1,7 @@
 // Generated tables. With so few keys and values, a later edition often undoes an earlier one.
-import ./rows { Rows }
+import ./editions { Patch, Table }
+import ./history { History }
+import ./rows { Rows, difference }
 
 pub table Note | text: Str? {
   absent       | none
@@ -16,4 +18,17 @@ pub fn Sample.rows(self) -> Rows {
   }
 
   made
+}
+
+// Seals each of these, as editions 1, 2 and so on.
+pub fn history_of(tables: [Rows]) -> History {
+  var history = History(), previous = Table.empty()
+  for at, rows in tables {
+    next = Table(at + 1, rows)
+    changes = difference(previous.rows, rows)
+    history.add(Patch { from: previous.edition, to: next.edition, changes })
+    previous = next
+  }
+
+  history
 }

@@ -217,6 +217,18 @@ test "a new plan keeps what has been downloaded" with scenarios {
   })
 }
 
+test "a ship can finish a full copy that the office has since dropped" with scenarios {
+  with_office(() => {
+    accept_plan("aranui", 0)
+    _ = ok("ship aranui fetch shore --max-bytes 100")
+    seal(after)
+    expect read_file_bytes("shore/parts/0-2.patch") is none
+    expect ok("ship aranui fetch shore").starts_with("fetched 39 bytes\n")
+    _ = ok("ship aranui apply")
+    expect ok("ship aranui export") == storm
+  })
+}
+
 test "a ship refuses a plan for another edition, or from another office" with scenarios {
   with_ship(() => {
     _ = ok("office shore plan 4 --out later")

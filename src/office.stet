@@ -14,9 +14,10 @@ import sha256
 import ./catalog { Catalog }
 import ./checked
 import ./editions { Edition, Patch, Table, digest_of }
+import ./history { History, Span }
 import ./planner { Part }
 import ./plans { Plan }
-import ./rows { Changes, Rows, apply, difference }
+import ./rows { Rows, difference }
 
 // Other commands wait for an open office, unless both only read.
 pub type Office { folder: Path, pub readonly catalog: Catalog, lock: io.Lock }
@@ -97,45 +98,53 @@ fn Office.check_edition(self, number: Size) {
   }
 }
 
-// Builds an edition from the sealed patches.
 pub fn Office.table_at(self, number: Size) -> Table {
   @check_edition(number)
-  var rows = Rows()
-  for sealed in @catalog.sealed[..number] { apply(edit rows, @read_changes(sealed.patch)) }
+  @history_to(number).table_at(number)
+}
 
-  built = Table(number, rows)
-  if built.edition != @catalog.edition(number) { panic("the patches don't give edition {number}") }
-  built
+fn Office.history_to(self, number: Size) -> History {
+  var history = History()
+  for sealed in @catalog.sealed[..number] { history.add(@read_patch(sealed.patch)) }
+  history
 }
 
 // A part that a ship is downloading. It outlasts the office's lock, so a slow ship holds nobody up.
-pub type Source { file: io.File }
+pub type Source = kept(io.File) | rebuilt(List<u8>)
 
+// A part that has been dropped since a plan named it is made again, to the same bytes. Otherwise a
+// ship that takes days over a full copy would have to start again at each new edition.
 pub fn Office.source_of(self, part: Part) -> Source {
-  if not @catalog.kept().has(part) {
+  if @catalog.kept().has(part) { return :kept(io.open(@path_of(part))) }
+
+  var contents = List<u8>()
+  if part.to <= @catalog.latest() {
+    span = Span { from: part.from, to: part.to }
+    @history_to(part.to).compose_each([span], patch => contents = patch.encode())
+  }
+
+  if not part.matches(contents) {
     fail error.other("this office doesn't have the plan's {part}")
   }
 
-  Source { file: io.open(@path_of(part)) }
+  :rebuilt(contents)
 }
 
 pub fn Source.read(self, offset: Size, count: Size) -> List<u8> {
-  @file.read_exact(offset, count) else fail error.other("{@file.name} is damaged")
+  match self {
+    :kept(file) => file.read_exact(offset, count) else fail error.other("{file.name} is damaged")
+    :rebuilt(contents) => contents[offset..offset + count]
+  }
 }
 
 fn file_name(part: Part) -> Text { "{part.from}-{part.to}.patch" }
 
 fn Office.path_of(self, part: Part) -> Path { "{@folder}/parts/{file_name(part)}" }
 
-fn Office.read_part(self, part: Part) -> List<u8> {
+fn Office.read_patch(self, part: Part) -> Patch {
   contents = io.read(@path_of(part))
   if not part.matches(contents) { fail error.other("{@path_of(part)} is damaged") }
-  contents
-}
-
-fn Office.read_changes(self, part: Part) -> Changes {
-  patch = Patch.decode(@read_part(part)) else fail error.other("{@path_of(part)} isn't a patch")
-  patch.changes
+  Patch.decode(contents) else fail error.other("{@path_of(part)} isn't a patch")
 }
 
 fn Office.write_part(self, patch: Patch) -> Part {

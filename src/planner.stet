@@ -17,7 +17,9 @@ pub Part is Shown {
   }
 }
 
-pub fn Part.matches(self, contents: [u8]) -> Bool { sha256.sha256(contents) == @checksum }
+pub fn Part.matches(self, contents: [u8]) -> Bool {
+  contents.size == @size and sha256.sha256(contents) == @checksum
+}
 
 // The edition that a ship holds once it has applied `steps`.
 pub spec fn reached(held: Int, steps: [Part]) -> Int {
