@@ -79,3 +79,29 @@ pub fn Patch.encode(self) -> List<u8> {
 }
 
 pub fn Patch.decode(encoded: [u8]) -> Patch? { bytes.try_decode<Patch>(encoded) }
+
+// The rest of this file predicts `encode().size`, from the layout of Stet's binary format.
+
+// The bytes of a patch apart from its changes, their count and its two editions' numbers.
+const frame_size = {
+  nowhere = Edition { number: 0, digest: [0; 32] }
+  Patch { from: nowhere, to: nowhere, changes: Changes() }.encode().size - 3
+}
+
+// `change_bytes` is the sum of `change_size` over the patch's `count` changes.
+pub fn patch_size(from: Size, to: Size, count: Size, change_bytes: Size) -> Size {
+  frame_size + number_size(from) + number_size(to) + number_size(2 * count) + change_bytes
+}
+
+pub fn change_size(key: Str, row: Str?) -> Size {
+  text_size(key) + if row is some(text) { text_size(text) } else { 1 }
+}
+
+fn text_size(text: Str) -> Size { number_size(text.size) + text.size }
+
+fn number_size(number: Size) -> Size {
+  if number < 24 { return 1 }
+  var size = 2
+  while number >> (8 * (size - 1)) > 0 { size += 1 }
+  size
+}
