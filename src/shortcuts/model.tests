@@ -1,0 +1,52 @@
+// A slow and plain account of what shortcuts save, which calls nothing of the code that it checks.
+import random
+import /src/history { Span }
+import ./demand { Choice, Demand }
+
+// The sizes follow no pattern, which is harder than any real history.
+pub fn random_demand(seed: u64, editions: Size) -> Demand {
+  var rng = random.new(seed)
+  sizes =
+    List.filled_by(editions, from => List.filled_by(editions - from, _ => Size(1 + rng.below(30))))
+  ships = List.filled_by(editions, _ => Size(rng.below(3)))
+  Demand { sizes, ships, full_copy: 1 + rng.below(80), allowance: rng.below(60) }
+}
+
+fn size_of(demand: Demand, span: Span) -> Int { demand.sizes[span.from][span.to - span.from - 1] }
+
+fn bytes_from(demand: Demand, kept: [Span], held: Size) -> Int {
+  if held == demand.sizes.size { return 0 }
+  var least: Int = demand.full_copy
+  for span in kept + [Span { from: held, to: held + 1 }] {
+    if span.from == held {
+      least = min(least, size_of(demand, span) + bytes_from(demand, kept, span.to))
+    }
+  }
+
+  least
+}
+
+fn fleet_download(demand: Demand, kept: [Span]) -> Int {
+  var total = 0
+  for held, ships in demand.ships { total += ships * bytes_from(demand, kept, held) }
+  total
+}
+
+// Tries every set of shortcuts that fits.
+pub fn least_download(demand: Demand) -> Int {
+  var sets: List<List<Span>> = [[]]
+  for from in 0..demand.sizes.size {
+    for to in from + 2..=demand.sizes.size {
+      larger = sets.map(set => set + [Span { from, to }])
+      sets += larger.filter(set => set.sum(span => size_of(demand, span)) <= demand.allowance)
+    }
+  }
+
+  sets.map(set => fleet_download(demand, set)).min() else panic("the empty set fits")
+}
+
+pub fn check_choice(demand: Demand, choice: Choice) {
+  expect choice.stored == choice.shortcuts.sum(span => size_of(demand, span))
+  expect choice.stored <= demand.allowance
+  expect choice.download == fleet_download(demand, choice.shortcuts)
+}
