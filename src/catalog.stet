@@ -8,16 +8,21 @@ import ./plans { Plan }
 pub data Sealed { digest: Digest, patch: Part }
 
 pub type Catalog {
-  pub readonly sealed: List<Sealed> = [],       // Edition 1 is first.
-  pub readonly full_copy: Part? = none,         // This is of the latest edition.
+  pub readonly allowance: Size,
+  pub readonly sealed: List<Sealed> = [],  // Edition 1 is first.
+  pub readonly full_copy: Part? = none,    // This is of the latest edition.
+  pub readonly shortcuts: List<Part> = [],
+  pub readonly is_best_choice: Bool = true,     // No other shortcuts would save the fleet more.
   pub readonly fleet: Map<Text, Size> = Map(),  // The edition that each ship last reported.
 }
+  claim @shortcuts.sum(part => part.size) <= @allowance
+
   // A sealed edition is never changed or dropped.
   claim every method { (old @sealed).is_prefix_of(@sealed) }
 
 pub Catalog is Bytes { is_saved = true }
 
-pub fn Catalog.new() -> Catalog { Catalog {} }
+pub fn Catalog.new(allowance: Size) -> Catalog { Catalog { allowance } }
 
 pub fn Catalog.latest(self) -> Size { @sealed.size }
 
@@ -30,7 +35,7 @@ pub fn Catalog.edition(self, number: Size) -> Edition {
 
 // Returns every part that a ship can download. Edition 1's patch is also its full copy.
 pub fn Catalog.kept(self) -> List<Part> {
-  var parts = @sealed.map(sealed => sealed.patch)
+  var parts = @sealed.map(sealed => sealed.patch) + @shortcuts
   if @full_copy is some(part) { parts.push_unique(part) }
   parts
 }
@@ -47,12 +52,23 @@ pub fn Catalog.plan(self, held: Size) -> Plan {
   Plan { start: @edition(held), steps }
 }
 
-pub fn Catalog.seal(edit self, digest: Digest, patch: Part, full_copy: Part) {
+pub fn Catalog.seal(edit self, digest: Digest, patch: Part) {
   require patch.from == @latest() and patch.to == patch.from + 1
-  require full_copy.from == 0 and full_copy.to == patch.to
 
   @sealed.push(Sealed { digest, patch })
-  @full_copy = full_copy
+}
+
+pub fn Catalog.keep(edit self, full_copy: Part, take shortcuts: List<Part>, is_best_choice: Bool) {
+  require full_copy.from == 0 and full_copy.to == @latest()
+  require shortcuts.sum(part => part.size) <= @allowance
+
+  (@full_copy, @shortcuts, @is_best_choice) = (full_copy, shortcuts, is_best_choice)
+}
+
+// The shortcuts have to be chosen again after this.
+pub fn Catalog.allow(edit self, allowance: Size) {
+  @shortcuts.clear()
+  @allowance = allowance
 }
 
 pub fn Catalog.report(edit self, ship: Str, held: Size) {

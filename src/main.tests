@@ -30,7 +30,7 @@ fn damage(path: Str) {
 fn with_office(scene: fn()) {
   files = [("calm.csv", calm.bytes), ("storm.csv", storm.bytes), ("after.csv", after.bytes)]
   scenarios.run(main, autostart: false, files: files, () => {
-    _ = ok("office shore init")
+    _ = ok("office shore init --allowance 1000")
     _ = ok("office shore seal calm.csv")
     _ = ok("office shore seal storm.csv")
     scene()
@@ -56,14 +56,14 @@ test "the office refuses a bad table, and a folder that isn't its own" with scen
     write_file("bad.csv", "port,agent\nApia,Tui\nApia,Ana\n")
     expect run_command("office shore seal bad.csv")
       == refused(`"bad.csv": line 3: an earlier row has the key Apia`)
-    expect run_command("office shore init")
+    expect run_command("office shore init --allowance 1000")
       == refused(`a new office needs an empty folder, and shore isn't one`)
     expect ok("office shore export") == storm
 
     remove_file("shore/catalog")
     expect run_command("office shore seal after.csv")
       == refused(`"shore" isn't an office, since it has no catalog`)
-    expect run_command("office shore init").exit_code == 1
+    expect run_command("office shore init --allowance 1000").exit_code == 1
   })
 }
 
@@ -105,6 +105,7 @@ test "the office knows what each ship last reported" with scenarios {
       latest edition: 2
       sealed patches: 298 bytes
       full copy: 139 bytes
+      shortcuts: 0 of 1000 bytes, the best choice
       ships: 3
         Aranui: edition 0, 139 bytes to download
         Kwai: edition 2, 0 bytes to download
@@ -235,7 +236,7 @@ test "a ship refuses a plan for another edition, or from another office" with sc
     expect run_command("ship kwai accept later")
       == refused("the plan is for edition 4, but this ship holds 3")
 
-    _ = ok("office rival init")
+    _ = ok("office rival init --allowance 1000")
     for csv in ["calm", "storm", "after", "calm"] { _ = ok("office rival seal {csv}.csv") }
     _ = ok("office rival plan 3 --out theirs")
     expect run_command("ship kwai accept theirs")
@@ -338,5 +339,96 @@ test "two of a ship's commands at once act as if one ran first" (
   with_ship(() => {
     _ = ok("ship kwai fetch shore --max-bytes 190")
     check_concurrent(first.arguments, second.arguments, reads: ship_reads)
+  })
+}
+
+// Starts with ships at editions 3 and 4, of 6. A storm in edition 5 was undone by the next.
+fn with_fleet(scene: fn()) {
+  with_office(() => {
+    for (ship, edition) in [("kwai", 3), ("aranui", 4)] {
+      seal(long_table(edition))
+      accept_plan(ship, 0)
+      finish_plan(ship)
+      _ = ok("office shore report {ship} {edition}")
+    }
+
+    seal(storm)
+    seal(long_table(5))
+    scene()
+  })
+}
+
+fn kept_shortcuts() -> List<Text> {
+  ok("office shore status")
+    .lines()
+    .filter(line => line.starts_with("  shortcut"))
+    .map(line => "{line.trim()}")
+}
+
+test "the shortcuts follow the allowance and the fleet" with scenarios {
+  with_fleet(() => {
+    expect kept_shortcuts() == ["shortcut 3 to 6: 122 bytes", "shortcut 4 to 6: 105 bytes"]
+
+    _ = ok("office shore allow 226")
+    expect kept_shortcuts() == ["shortcut 4 to 6: 105 bytes"]
+    expect read_file_bytes("shore/parts/3-6.patch") is none
+    expect ok("office shore plan 3") == """
+      edition 3 to 6: 210 bytes in 2 steps
+        patch 3 to 4: 105 bytes
+        shortcut 4 to 6: 105 bytes
+
+      """
+
+    _ = ok("office shore report aranui 6")
+    expect kept_shortcuts() == ["shortcut 3 to 6: 122 bytes"]
+    _ = ok("office shore allow 104")
+    expect kept_shortcuts() == []
+    expect ok("office shore plan 3").contains("full copy of 6")
+
+    _ = ok("office shore allow 105")
+    expect kept_shortcuts() == ["shortcut 4 to 6: 105 bytes"]
+    _ = ok("office shore retire kwai")
+    expect kept_shortcuts() == []
+  })
+}
+
+test "a ship's shortcut gives the latest rows, even if it's dropped halfway" with scenarios {
+  with_fleet(() => {
+    accept_plan("kwai", 3)
+    _ = ok("ship kwai fetch shore --max-bytes 50")
+    _ = ok("office shore allow {each(0, 1000)}")
+    _ = ok("ship kwai fetch shore")
+    expect ok("ship kwai apply") == "applied shortcut 3 to 6\nholds edition 6, with no steps left\n"
+    expect ok("ship kwai export") == long_table(5)
+  })
+}
+
+test "the next change mends a shortcut or a full copy that's damaged or lost" with scenarios {
+  with_fleet(() => {
+    path = "shore/parts/{each("3-6", "0-6")}.patch"
+    intact = read_file_bytes(path)
+    if each(true, false) { damage(path) } else { remove_file(path) }
+    _ = ok("office shore report kwai 3")
+    expect intact is not none and read_file_bytes(path) == intact
+  })
+}
+
+test "whatever fails while the shortcuts change, the catalog has all of its parts" with scenarios {
+  with_fleet(() => {
+    write_file("next.csv", long_table(6))
+    _ = simulate(() => run_command("office shore seal next.csv"))
+    scenarios.power_loss()
+    accept_plan("kwai", 3)
+    finish_plan("kwai")
+    expect ok("ship kwai export") == ok("office shore export")
+  })
+}
+
+test "a ship can fetch while the office drops its shortcut" with scenarios {
+  with_fleet(() => {
+    accept_plan("kwai", 3)
+    (fetch, drop) = ("ship kwai fetch shore", "office shore allow 0")
+    (first, second) = each((fetch, drop), (drop, fetch))
+    check_concurrent(first, second, reads: ["ship kwai status", "office shore status"])
   })
 }

@@ -18,28 +18,32 @@ import ./history { History, Span }
 import ./planner { Part }
 import ./plans { Plan }
 import ./rows { Rows, difference }
+import ./shortcuts/choose { choose }
 
 // Other commands wait for an open office, unless both only read.
 pub type Office { folder: Path, pub readonly catalog: Catalog, lock: io.Lock }
 
-pub fn create(folder: Path) {
+pub fn create(folder: Path, allowance: Size) {
   io.make_folders(folder)
   _lock = io.lock("{folder}/")
   if not io.list_names(folder).all(name => file_trees.is_unfinished(name)) {
     fail error.other("a new office needs an empty folder, and {folder} isn't one")
   }
 
-  save_catalog(folder, Catalog())
+  save_catalog(folder, Catalog(allowance))
 }
 
 pub fn open_to_read(folder: Path) -> Office { open(folder, is_read_only: true) }
 
-// Runs `work` on the office, and then publishes what it did. The catalog is saved even if it's the
-// same, since a run that was cut off may have left it visible but not yet on the disk.
+// Runs `work` on the office, chooses the shortcuts again, and publishes the result. The catalog is
+// saved even if it's the same, since a run that was cut off may have left it visible but not yet on
+// the disk.
 pub fn change<T: Owned, E>(folder: Path, work: fn(edit Office) -> T fails E) -> T {
   var office = open(folder, is_read_only: false)
   io.make_folders("{folder}/parts")
+  listed = office.catalog.kept()
   outcome = work(edit office)
+  office.restock(listed)
   save_catalog(folder, office.catalog)
   office.remove_unlisted_parts()
   outcome
@@ -72,10 +76,11 @@ pub fn Office.seal(edit self, rows: Rows) -> Part? {
 
   next = Edition { number: previous.edition.number + 1, digest: digest_of(rows) }
   patch = @write_part(Patch { from: previous.edition, to: next, changes })
-  full_copy = Patch { from: @catalog.edition(0), to: next, changes: difference(Rows(), rows) }
-  @catalog.seal(next.digest, patch, @write_part(full_copy))
+  @catalog.seal(next.digest, patch)
   patch
 }
+
+pub fn Office.allow(edit self, allowance: Size) { @catalog.allow(allowance) }
 
 pub fn Office.report(edit self, ship: Str, held: Size) {
   @check_edition(held)
@@ -84,6 +89,23 @@ pub fn Office.report(edit self, ship: Str, held: Size) {
 
 pub fn Office.retire(edit self, ship: Str) {
   if not @catalog.retire(ship) { fail error.other("no ship is named {ship}") }
+}
+
+// Makes the full copy and the shortcuts that the fleet needs now, from the sealed patches.
+fn Office.restock(edit self, listed: [Part]) {
+  latest = @catalog.latest()
+  if latest == 0 { return }
+
+  history = @history_to(latest)
+  full_copy = @write_spans(history, [Span { from: 0, to: latest }], listed)[0]
+  chosen = choose(history, @catalog.fleet.values(), full_copy.size, @catalog.allowance)
+  @catalog.keep(full_copy, @write_spans(history, chosen.shortcuts, listed), chosen.is_best)
+}
+
+fn Office.write_spans(self, history: History, spans: [Span], listed: [Part]) -> List<Part> {
+  var parts = List<Part>()
+  history.compose_each(spans, patch => parts.push(@write_part(patch, listed)))
+  parts
 }
 
 pub fn Office.plan(self, held: Size) -> Plan {
@@ -147,7 +169,8 @@ fn Office.read_patch(self, part: Part) -> Patch {
   Patch.decode(contents) else fail error.other("{@path_of(part)} isn't a patch")
 }
 
-fn Office.write_part(self, patch: Patch) -> Part {
+// A part that was `listed` before this change is on the disk already, unless it has been damaged.
+fn Office.write_part(self, patch: Patch, listed: [Part] = []) -> Part {
   contents = patch.encode()
   part = Part {
     from: patch.from.number,
@@ -156,8 +179,13 @@ fn Office.write_part(self, patch: Patch) -> Part {
     checksum: sha256.sha256(contents),
   }
 
-  io.save(@path_of(part), contents)
+  if not (listed.has(part) and @file_holds(part, contents)) { io.save(@path_of(part), contents) }
   part
+}
+
+fn Office.file_holds(self, part: Part, contents: [u8]) -> Bool {
+  saved = io.read(@path_of(part)) catch io.Error { reason: :missing, .. } { return false }
+  saved == contents
 }
 
 fn Office.remove_unlisted_parts(self) {

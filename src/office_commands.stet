@@ -8,13 +8,18 @@ import ./planner { total_size }
 import ./spreadsheet
 
 pub type Command =
-  | init  // start an office in an empty folder
+  | init(Starting)  // start an office in an empty folder
   | seal(csv: cli.File)  // publish a CSV file as the next edition
   | report(ship: ShipName, edition: Size)  // record which edition a ship holds
   | retire(ship: ShipName)  // forget a ship
+  | allow(bytes: Size)  // change the storage allowance
   | plan(edition: Size, Planning)  // find the smallest download for a ship that holds this edition
   | export(edition: Size?)  // print an edition as CSV, by default the latest
   | status  // list what's kept, and what each ship has to download
+
+pub data Starting {
+  allowance: Size,  // how many bytes the shortcuts may take
+}
 
 pub data Planning {
   out: cli.File?,  // save the plan, for the ship to accept
@@ -25,12 +30,13 @@ pub type ShipName = Text
     "has to be printable, and not blank"
 
 pub Command is cli.Cli
+pub Starting is cli.Cli { allowance as "--allowance BYTES" }
 pub Planning is cli.Cli { out as "-o --out FILE" }
 
 pub fn run(folder: Path, command: Command) -> Text {
   match command {
-    :init => {
-      office.create(folder)
+    :init(starting) => {
+      office.create(folder, starting.allowance)
       "started an office\n"
     }
     :seal(csv) => seal(folder, csv.path())
@@ -41,6 +47,10 @@ pub fn run(folder: Path, command: Command) -> Text {
     :retire(ship) => {
       office.change(folder, (edit shore) => shore.retire(ship))
       "retired {ship}\n"
+    }
+    :allow(bytes) => {
+      office.change(folder, (edit shore) => shore.allow(bytes))
+      "the shortcuts may take {bytes} bytes\n"
     }
     :plan(edition, planning) => plan(folder, edition, planning.out?.path())
     :status => status(office.open_to_read(folder).catalog)
@@ -78,6 +88,10 @@ fn status(catalog: Catalog) -> Text {
   var text = "latest edition: {catalog.latest()}\n"
   text.add("sealed patches: {catalog.sealed.sum(sealed => sealed.patch.size)} bytes\n")
   if catalog.full_copy is some(part) { text.add("full copy: {part.size} bytes\n") }
+
+  quality = if catalog.is_best_choice { "the best choice" } else { "the best choice found" }
+  text.add("shortcuts: {total_size(catalog.shortcuts)} of {catalog.allowance} bytes, {quality}\n")
+  for part in catalog.shortcuts { text.add("  {part}: {part.size} bytes\n") }
 
   text.add("ships: {catalog.fleet.size}\n")
   for ship in catalog.fleet.keys().sorted() {

@@ -3,6 +3,6 @@
 set -eu
 
 printf 'port,agent\nApia,Tui\nSuva,Ana\n' > ports.csv
-"$PROGRAM" office shore init
+"$PROGRAM" office shore init --allowance 1000
 "$PROGRAM" office shore seal ports.csv
 "$PROGRAM" office shore export | cmp - ports.csv
