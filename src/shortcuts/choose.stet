@@ -2,6 +2,7 @@
 import /src/history { History, Span }
 import /src/sizes
 import ./demand { Demand }
+import ./estimate { estimate }
 import ./search { search }
 
 // The choice holds the knapsack problem, so no search is quick on every history. This many steps
@@ -21,7 +22,7 @@ pub fn choose(history: History, held: [Size], full_copy: Size, allowance: Size) 
   for edition in behind { ships[edition - first] += 1 }
 
   demand = Demand { sizes: sizes.measure(history, first), ships, full_copy, allowance }
-  found = search(demand, demand.choice([]), max_search_steps)
+  found = search(demand, estimate(demand), max_search_steps)
   Chosen {
     shortcuts: found.choice.shortcuts.map(span => Span {
       from: first + span.from,

@@ -1,6 +1,9 @@
 // A slow and plain account of what shortcuts save, which calls nothing of the code that it checks.
 import random
+import /src/helpers { history_of }
 import /src/history { Span }
+import /src/rows { Rows }
+import /src/sizes { measure }
 import ./demand { Choice, Demand }
 
 // The sizes follow no pattern, which is harder than any real history.
@@ -49,4 +52,29 @@ pub fn check_choice(demand: Demand, choice: Choice) {
   expect choice.stored == choice.shortcuts.sum(span => size_of(demand, span))
   expect choice.stored <= demand.allowance
   expect choice.download == fleet_download(demand, choice.shortcuts)
+}
+
+// A table of 200 rows. A few change each day, often the same few, and now and then a storm changes
+// many and is undone within days. A dozen ships hold editions at random.
+pub fn seafaring_demand(seed: u64, editions: Size, allowance: Size) -> Demand {
+  var rng = random.new(seed), usual = Rows(), storm_ends = 0, tables = List<Rows>()
+  for port in 0..200 { usual["port {port}"] = "as it has always been" }
+  for day in 0..=editions {
+    for _ in 0..1 + rng.below(8) {
+      usual["port {rng.below(if rng.below(2) == 0 { 10 } else { 200 })}"] =
+        "has note number {rng.below(3)}"
+    }
+
+    if rng.below(8) == 0 { storm_ends = day + 1 + rng.below(3) }
+    var rows = copy usual
+    if day < storm_ends {
+      for port in 100..160 { rows["port {port}"] = "closed by a storm" }
+    }
+
+    tables.push(rows)
+  }
+
+  var ships = List.filled(editions, Size(0))
+  for _ in 0..12 { ships[rng.below(editions)] += 1 }
+  Demand { sizes: measure(history_of(tables), 1), ships, full_copy: 6000, allowance }
 }

@@ -1,0 +1,41 @@
+import ./model { check_choice, random_demand, seafaring_demand }
+import ./search { search }
+
+type SomeEditions = Int where 0 <= it <= 12
+
+test "an estimate fits, and no one more shortcut would both fit and help" (
+  seed: u64,
+  editions: SomeEditions,
+) {
+  demand = random_demand(seed, editions)
+  choice = estimate(demand)
+  check_choice(demand, choice)
+  for from in 0..editions {
+    for to in from + 2..=editions {
+      if choice.stored + demand.size(from, to) > demand.allowance { continue }
+      expect demand.choice(choice.shortcuts + [Span { from, to }]).download == choice.download
+    }
+  }
+}
+
+test "on a fortnight's history, an estimate saves at least 99% of what the best choice does" {
+  demand = seafaring_demand(u64(each(0..10)), 14, each(500, 1500, 4000, 10_000))
+  choice = estimate(demand)
+  best = search(demand, choice, 50_000_000)
+  expect best.is_best
+  check_choice(demand, choice)
+
+  without = demand.choice([]).download
+  expect 100 * (without - choice.download) >= 99 * (without - best.choice.download)
+}
+
+test "with room for them all, each ship gets one shortcut to the latest edition" {
+  demand = seafaring_demand(u64(each(0..3)), 100, 1_000_000)
+  var direct = 0
+  for held, ships in demand.ships {
+    direct += ships * min(demand.size(held, 100), demand.full_copy)
+  }
+
+  found = search(demand, estimate(demand), 0)
+  expect found.choice.download == direct and found.is_best
+}
