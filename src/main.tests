@@ -329,7 +329,18 @@ table ShipCommand | arguments: Str {
   accept          | "ship kwai accept plan"
   fetch           | "ship kwai fetch shore --max-bytes 30"
   apply           | "ship kwai apply"
+  export          | "ship kwai export"
   status          | "ship kwai status"
+}
+
+test "the crew can read the table while a download is stuck" with scenarios {
+  with_ship(() => {
+    scenarios.set_disk_fault(:stalled("shore"))
+    _fetching = scenarios.start_command("ship kwai fetch shore")
+    scenarios.wait(1s)
+    expect ok("ship kwai export") == long_table(3)
+    scenarios.set_disk_fault(:ok)
+  })
 }
 
 test "two of a ship's commands at once act as if one ran first" (

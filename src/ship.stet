@@ -24,8 +24,13 @@ pub type Ship { folder: Path, pub readonly state: State, downloads: Downloads, l
 
 pub fn open(folder: Path) -> Ship {
   lock = io.lock("{folder}/")
-  state = load(folder) else fail error.other("no ship has accepted a plan in {folder}")
+  state = read_state(folder)
   Ship { folder, state, downloads: Downloads.open("{folder}/downloads"), lock }
+}
+
+// This takes no lock, so the crew can read the table during a long download.
+pub fn read_state(folder: Path) -> State {
+  load(folder) else fail error.other("no ship has accepted a plan in {folder}")
 }
 
 // An empty or missing folder is a new ship, which holds edition 0.

@@ -30,14 +30,14 @@ pub fn run(folder: Path, command: Command) -> Text {
     :fetch(office, fetching) => {
       var aboard = ship.open(folder)
       fetched = aboard.fetch(office.path(), fetching.max_bytes)
-      "fetched {fetched.with_noun("byte", "bytes")}\n{status(aboard)}"
+      "fetched {fetched} bytes\n{status(aboard)}"
     }
     :apply(applying) => {
       var aboard = ship.open(folder)
       applied = aboard.apply(applying.max_steps)
       applied.map(step => "applied {step}\n").join("") + status(aboard)
     }
-    :export => spreadsheet.format(ship.open(folder).state.held.rows)
+    :export => spreadsheet.format(ship.read_state(folder).held.rows)
     :status => status(ship.open(folder))
   }
 }
