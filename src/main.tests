@@ -125,6 +125,7 @@ table OfficeCommand | arguments: Str {
   seal_after        | "office shore seal after.csv"
   seal_calm         | "office shore seal calm.csv"
   report            | "office shore report Kwai 1"
+  plan              | "office shore plan 1"
   export            | "office shore export"
 }
 
@@ -441,5 +442,15 @@ test "a ship can fetch while the office drops its shortcut" with scenarios {
     (fetch, drop) = ("ship kwai fetch shore", "office shore allow 0")
     (first, second) = each((fetch, drop), (drop, fetch))
     check_concurrent(first, second, reads: ["ship kwai status", "office shore status"])
+  })
+}
+
+test "an edition that a plan leads to survives a power cut, even if its seal was cut off"
+    with scenarios {
+  with_office(() => {
+    _ = simulate(() => run_command("office shore seal after.csv"))
+    promised = ok("office shore plan 0")
+    scenarios.power_loss()
+    expect ok("office shore plan 0") == promised
   })
 }

@@ -49,6 +49,16 @@ pub fn change<T: Owned, E>(folder: Path, work: fn(edit Office) -> T fails E) -> 
   outcome
 }
 
+// A seal that was cut off may have left its edition visible but not on the disk, and no ship may
+// get it while a power cut could still free its number for other rows. So this saves the catalog
+// again. A sync isn't promised to make up for one that has failed.
+pub fn plan(folder: Path, held: Size) -> Plan {
+  office = open(folder, is_read_only: false)
+  office.check_edition(held)
+  save_catalog(folder, office.catalog)
+  office.catalog.plan(held)
+}
+
 fn open(folder: Path, is_read_only: Bool) -> Office {
   // This comes before the lock, or a ship that's told to fetch from itself would wait forever.
   if not io.exists("{folder}/catalog") {
@@ -106,11 +116,6 @@ fn Office.write_spans(self, history: History, spans: [Span], listed: [Part]) -> 
   var parts = List<Part>()
   history.compose_each(spans, patch => parts.push(@write_part(patch, listed)))
   parts
-}
-
-pub fn Office.plan(self, held: Size) -> Plan {
-  @check_edition(held)
-  @catalog.plan(held)
 }
 
 fn Office.check_edition(self, number: Size) {

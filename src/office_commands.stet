@@ -72,7 +72,7 @@ fn seal(folder: Path, csv: Path) -> Text {
 }
 
 fn plan(folder: Path, held: Size, out: Path?) -> Text {
-  made = office.open_to_read(folder).plan(held)
+  made = office.plan(folder, held)
   if out is some(path) {
     if io.is_within(path, folder) {
       fail error.other("a plan can't be saved in the office's folder")
