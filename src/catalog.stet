@@ -35,6 +35,11 @@ pub fn Catalog.edition(self, number: Size) -> Edition {
 
 // Returns every part that a ship can download. Edition 1's patch is also its full copy.
 pub fn Catalog.kept(self) -> List<Part> {
+  claim every part: Part {
+    result.has(part)
+      == (@sealed.any(sealed => sealed.patch == part) or @shortcuts.has(part) or @full_copy == part)
+  }
+
   var parts = @sealed.map(sealed => sealed.patch) + @shortcuts
   if @full_copy is some(part) { parts.push_unique(part) }
   parts

@@ -127,6 +127,11 @@ pub fn Ship.apply(edit self, max_steps: Size?) -> List<Part> {
 }
 
 fn Ship.apply_first(edit self, step: Part) {
+  // The ship is saved only with the table that a patch gave, and never after one was refused.
+  claim before Ship.save(ship) {
+    last Table.patched returned next and identical(ship.state.held, next)
+  }
+
   patch = Patch.decode(@downloads.verified(step)) else fail error.other("the {step} can't be read")
   held = replace(edit @state.held, Table.empty())
   @state.held = held.patched(patch) catch e { fail error.other("the {step} {e.message}") }
