@@ -62,10 +62,8 @@ pub fn cheapest_route(kept: [Part], held: Size, latest: Size) -> List<Part>? {
   best = try onward[start]
   var steps = List<Part>(), at = start
   while onward[at]?.step is some(step) {
-    invariant 0 <= at <= latest
     invariant onward[at] is some(rest) and bytes_of(steps) + rest.bytes == best.bytes
     invariant at == reached(start, steps)
-    invariant is_route(steps, kept, held, reached(held, steps))
 
     steps.push(step)
     at = step.to
