@@ -3,19 +3,46 @@
 ## Open questions
 SPEC.md is a short brief, so these were decided here. The owner may want them otherwise.
 
+- **Must the shortcuts be the very best, however long that takes?** The search for them is bounded, so
+  on a long history with a tight allowance they may fall short, and `status` says when that's possible.
 - **What does the allowance cover?** Only shortcuts. Every sealed patch and a full copy of the latest
-  edition are always kept, so that any ship can catch up even with an allowance of 0.
+  edition are always kept, so that any ship can catch up even with an allowance of 0. Older full copies
+  aren't kept, since one of those and its patches are never smaller than the latest.
 - **What does "save most" mean?** The fewest bytes for the whole fleet to reach the latest edition,
   with each ship counted once, at the edition that it last reported.
 - **How do bytes reach a ship?** The brief names no link, so a ship reads the office's folder, a
-  limited number of bytes at a time if it likes.
+  limited number of bytes at a time if it likes. Nothing is compressed or signed: the checksums catch
+  damage and mix-ups, but not a forger.
 
 ## Rules that must always hold
-1. A shortcut gives me exactly the rows that its patches would have given me in order, and I don't
-   download a change that was later undone.
+1. A shortcut gives me exactly the rows that its patches would have given me in order, and has no
+   change that was later undone.
 2. My ship never applies a patch to the wrong edition.
 3. No other way through the kept patches and full copies takes fewer bytes than my plan.
-4. The shortcuts never take more than the allowance, and they're the ones that save the fleet most.
+4. The kept shortcuts never take more than the allowance. No others would save the fleet more, unless
+   the office says that its search was cut short.
 5. An edition that has been sealed never changes, and is never lost.
 6. If the link or the power fails, my ship still holds one whole edition, and carries on from where
    it stopped.
+
+## Other rules
+- A key can't be empty or repeated, and is compared byte for byte. Every row has the header's number
+  of cells. The columns may change from one edition to the next.
+- The order of the rows, their quoting and their line endings aren't part of an edition. An export is
+  sorted by key, and its lines end in LF.
+- Sealing the latest edition's rows again makes no new edition, and succeeds.
+- Neither `plan` nor a ship's commands tell the office what a ship holds. Only `report` does, and the
+  latest report counts even if it names an older edition.
+- A plan's bytes are those of its parts, and leave out the plan's own file.
+- A ship accepts only a plan that was made for the edition that it holds now.
+- A plan never expires. If the office has dropped one of its parts, it makes that again for the ship.
+- A new plan keeps whatever has been downloaded of its own parts, and the rest is removed.
+- `apply` stops without an error at the first step that hasn't all arrived.
+- A download that turns out to be damaged is thrown away, and the command fails. An interrupted one
+  repeats at most 64 KiB.
+- The office's next change mends a damaged shortcut or full copy. A damaged sealed patch or catalog
+  stops every change until it's restored from a backup. A ship whose table is damaged starts again in
+  an empty folder.
+- During a change, or after one that was cut off, the old shortcuts are on the disk beside the new.
+  They're removed when a change finishes.
+- Commands on the same folder take turns, except that a ship's `export` never waits.
