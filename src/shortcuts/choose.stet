@@ -13,7 +13,13 @@ const max_search_steps = 50_000_000
 pub data Chosen { shortcuts: List<Span>, is_best: Bool }
 
 // `held` has an edition for each ship, and `full_copy` is the size of the latest edition's.
-pub fn choose(history: History, held: [Size], full_copy: Size, allowance: Size) -> Chosen {
+pub fn choose(
+  history: History,
+  held: [Size],
+  full_copy: Size,
+  allowance: Size,
+  max_steps: Int = max_search_steps,
+) -> Chosen {
   // Nothing is smaller than the full copy for a ship that has no rows yet.
   behind = held.filter(edition => 0 < edition < history.latest())
   first = behind.min() else return Chosen { shortcuts: [], is_best: true }
@@ -22,7 +28,7 @@ pub fn choose(history: History, held: [Size], full_copy: Size, allowance: Size) 
   for edition in behind { ships[edition - first] += 1 }
 
   demand = Demand { sizes: sizes.measure(history, first), ships, full_copy, allowance }
-  found = search(demand, estimate(demand), max_search_steps)
+  found = search(demand, estimate(demand), max_steps)
   Chosen {
     shortcuts: found.choice.shortcuts.map(span => Span {
       from: first + span.from,

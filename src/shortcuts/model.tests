@@ -29,7 +29,9 @@ fn bytes_from(demand: Demand, kept: [Span], held: Size) -> Int {
   least
 }
 
-fn fleet_download(demand: Demand, kept: [Span]) -> Int {
+pub fn storage_of(demand: Demand, kept: [Span]) -> Int { kept.sum(span => size_of(demand, span)) }
+
+pub fn fleet_download(demand: Demand, kept: [Span]) -> Int {
   var total = 0
   for held, ships in demand.ships { total += ships * bytes_from(demand, kept, held) }
   total
@@ -41,7 +43,7 @@ pub fn least_download(demand: Demand) -> Int {
   for from in 0..demand.sizes.size {
     for to in from + 2..=demand.sizes.size {
       larger = sets.map(set => set + [Span { from, to }])
-      sets += larger.filter(set => set.sum(span => size_of(demand, span)) <= demand.allowance)
+      sets += larger.filter(set => storage_of(demand, set) <= demand.allowance)
     }
   }
 
@@ -49,7 +51,7 @@ pub fn least_download(demand: Demand) -> Int {
 }
 
 pub fn check_choice(demand: Demand, choice: Choice) {
-  expect choice.stored == choice.shortcuts.sum(span => size_of(demand, span))
+  expect choice.stored == storage_of(demand, choice.shortcuts)
   expect choice.stored <= demand.allowance
   expect choice.download == fleet_download(demand, choice.shortcuts)
 }
