@@ -210,6 +210,27 @@ test "a ship catches up a little at a time" with scenarios {
   })
 }
 
+test "an interrupted download repeats at most 64 KiB" with scenarios {
+  with_office(() => {
+    large = "port,note\nSuva,{"call ahead ".repeat(14_000)}\n"
+    seal(large)
+    accept_plan("aranui", 0)
+
+    // The office's file ends early, as if the link had failed there.
+    whole = read_file_bytes("shore/parts/0-3.patch") else panic("the full copy is kept")
+    arrived = each(65_537, 131_071, whole.size - 1)
+    write_file("shore/parts/0-3.patch", whole[..arrived])
+    expect run_command("ship aranui fetch shore") == refused(`"shore/parts/0-3.patch" is damaged`)
+    scenarios.power_loss()
+
+    write_file("shore/parts/0-3.patch", whole)
+    fetched = ok("ship aranui fetch shore").words().get(1)?.to_int() else panic("it gives a count")
+    expect fetched - (whole.size - arrived) <= 65_536
+    _ = ok("ship aranui apply")
+    expect ok("ship aranui export") == large
+  })
+}
+
 test "a new plan keeps what has been downloaded" with scenarios {
   with_ship(() => {
     _ = ok("ship kwai fetch shore --max-bytes 150")

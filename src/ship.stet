@@ -85,6 +85,14 @@ pub fn Ship.received(self, part: Part) -> Size { @downloads.received(part) }
 pub fn Ship.fetch(edit self, office_folder: Path, max_bytes: Size?) -> Int {
   claim if succeeds and max_bytes is some(limit) { result <= limit }
 
+  // An interruption loses at most 64 KiB, as no more is read until that has been saved. The number
+  // is written out, so that `piece_size` can't move it.
+  claim before office.Source.read(_, _, count) {
+    count <= 65_536
+      and Downloads.add.calls.size == office.Source.read.calls.size
+      and Downloads.add never failed
+  }
+
   var fetched = 0
   for part in @state.steps {
     start = @downloads.received(part)
