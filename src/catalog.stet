@@ -17,6 +17,12 @@ pub type Catalog {
 }
   claim @shortcuts.sum(part => part.size) <= @allowance
 
+  // The sealed patches lead from edition 0 to the latest with no gap, and nothing lies beyond it.
+  claim every i in 0..@sealed.size { @sealed[i].patch.from == i and @sealed[i].patch.to == i + 1 }
+  claim every part in @shortcuts { part.to <= @sealed.size }
+  claim if @full_copy is some(part) { part.to <= @sealed.size }
+  claim every _, held in @fleet { held <= @sealed.size }
+
   // A sealed edition is never changed or dropped.
   claim every method { (old @sealed).is_prefix_of(@sealed) }
 
@@ -46,14 +52,24 @@ pub fn Catalog.kept(self) -> List<Part> {
 }
 
 pub fn Catalog.plan(self, held: Size) -> Plan {
-  require held <= @latest()
+  proved require held <= @latest()
+
+  // There always is a plan, unless a route would pass 2^56 bytes.
+  claim terminates
+  claim never panics except [planner.add_sizes]
   claim result.start == @edition(held)
   claim is_route(result.steps, @kept(), held, @latest())
   claim every other: List<Part> {
     if is_route(other, @kept(), held, @latest()) { bytes_of(result.steps) <= bytes_of(other) }
   }
 
-  steps = cheapest_route(@kept(), held, @latest()) else panic("every sealed patch is kept")
+  kept = @kept()
+
+  // The sealed patches alone are a route.
+  spec patches = @sealed[held..].map(sealed => sealed.patch)
+  prove every part in patches { kept.has(part) }
+  prove is_route(patches, kept, held, @latest())
+  steps = cheapest_route(kept, held, @latest()) else panic("every sealed patch is kept")
   Plan { start: @edition(held), steps }
 }
 
@@ -65,6 +81,7 @@ pub fn Catalog.seal(edit self, digest: Digest, patch: Part) {
 
 pub fn Catalog.keep(edit self, full_copy: Part, take shortcuts: List<Part>, is_best_choice: Bool) {
   require full_copy.from == 0 and full_copy.to == @latest()
+  require every part in shortcuts { part.to <= @latest() }
   require shortcuts.sum(part => part.size) <= @allowance
 
   (@full_copy, @shortcuts, @is_best_choice) = (full_copy, shortcuts, is_best_choice)

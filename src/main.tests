@@ -94,6 +94,15 @@ test "a plan takes the patch or the full copy, whichever is smaller" with scenar
   })
 }
 
+test "an office that has sealed nothing can still take a report and give a plan" with scenarios {
+  with_office(() => {
+    _ = ok("office fresh init --allowance 1000")
+    _ = ok("office fresh report Kwai 0")
+    expect ok("office fresh plan 0") == "edition 0 needs no download\n"
+    expect ok("office fresh status").ends_with("  Kwai: edition 0, 0 bytes to download\n")
+  })
+}
+
 test "the office knows what each ship last reported" with scenarios {
   with_office(() => {
     expect ok("office shore report 'Southern Pearl' 1") == "Southern Pearl holds edition 1\n"

@@ -72,6 +72,9 @@ pub fn cheapest_route(kept: [Part], held: Size, latest: Size) -> List<Part>? {
   steps
 }
 
+// This panics past 2^56 bytes. It has a name so that a claim can allow that panic and no other.
+fn add_sizes(one: Size, other: Size) -> Size { one + other }
+
 fn is_cheaper(one: Onward?, other: Onward?) -> Bool {
   way = one else return false
   rival = other else return true
@@ -96,7 +99,7 @@ fn cheapest_steps(kept: [Part], latest: Size) -> List<Onward?> {
     }
 
     rest = onward[part.to] else continue
-    through = Onward { bytes: part.size + rest.bytes, step: part }
+    through = Onward { bytes: add_sizes(part.size, rest.bytes), step: part }
     if is_cheaper(through, onward[part.from]) { onward[part.from] = through }
   }
 
