@@ -74,6 +74,8 @@ pub fn Patch.is_full_copy(self) -> Bool { @from.number == 0 }
 
 // Returns what a ship downloads. The keys are sorted, so that equal patches have equal bytes.
 pub fn Patch.encode(self) -> List<u8> {
+  claim Patch.decode(result) == self
+
   in_order = Map.of(@changes.keys().sorted(), key => (key, @changes[key]))
   bytes.encode(Patch { from: @from, to: @to, changes: in_order })
 }

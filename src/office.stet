@@ -11,13 +11,13 @@ import file_changes
 import file_trees
 import io
 import sha256
-import ./catalog { Catalog }
+import ./catalog { Catalog, Sealed }
 import ./checked
 import ./editions { Edition, Patch, Table, digest_of }
 import ./history { History, Span }
 import ./planner { Part }
 import ./plans { Plan }
-import ./rows { Rows, difference }
+import ./rows { Rows, difference, row_after }
 import ./shortcuts/choose { choose }
 
 // Other commands wait for an open office, unless both only read.
@@ -80,6 +80,17 @@ fn save_catalog(folder: Path, catalog: Catalog) {
 // Makes `rows` the next edition, and returns its patch. Returns none if they're the latest
 // edition's rows, so it's safe to seal again after a run whose outcome is unknown.
 pub fn Office.seal(edit self, rows: Rows) -> Part? {
+  // The patch turns the rows of the latest edition into these.
+  claim before Office.write_part(_, patch, _) {
+    last Office.history_to returned history
+      and was_read_from(history, old @catalog.sealed)
+      and patch.from == history.editions[old @catalog.latest()]
+      and patch.to.digest == digest_of(rows)
+      and every key: Text {
+        row_after(history.row_at(patch.from.number, key), patch.changes, key) == rows.get(key)
+      }
+  }
+
   previous = @table_at(@catalog.latest())
   changes = difference(previous.rows, rows)
   if changes.is_empty() { return none }
@@ -103,6 +114,13 @@ pub fn Office.retire(edit self, ship: Str) {
 
 // Makes the full copy and the shortcuts that the fleet needs now, from the sealed patches.
 fn Office.restock(edit self, listed: [Part]) {
+  // Each is composed from the catalog's own sealed patches, and gives exactly their rows.
+  claim before Office.write_part(_, patch, _) {
+    last Office.history_to returned history
+      and was_read_from(history, old @catalog.sealed)
+      and history.is_exact(patch)
+  }
+
   latest = @catalog.latest()
   if latest == 0 { return }
 
@@ -113,6 +131,8 @@ fn Office.restock(edit self, listed: [Part]) {
 }
 
 fn Office.write_spans(self, history: History, spans: [Span], listed: [Part]) -> List<Part> {
+  claim before Office.write_part(_, patch, _) { history.is_exact(patch) }
+
   var parts = List<Part>()
   history.compose_each(spans, patch => parts.push(@write_part(patch, listed)))
   parts
@@ -130,9 +150,27 @@ pub fn Office.table_at(self, number: Size) -> Table {
   @history_to(number).table_at(number)
 }
 
+// Whether a history is made of the patches that were read for these editions, in order.
+spec fn was_read_from(history: History, sealed: [Sealed]) -> Bool {
+  history.patches.size == sealed.size and every i in 0..sealed.size {
+    any Office.read_patch(_, part) returned patch {
+      part == sealed[i].patch
+        and identical(patch.changes, history.patches[i])
+        and patch.to == history.editions[i + 1]
+    }
+  }
+}
+
 fn Office.history_to(self, number: Size) -> History {
+  claim if succeeds { was_read_from(result, @catalog.sealed[..number]) }
+
   var history = History()
-  for sealed in @catalog.sealed[..number] { history.add(@read_patch(sealed.patch)) }
+  for done, sealed in @catalog.sealed[..number] {
+    invariant was_read_from(history, @catalog.sealed[..done])
+
+    history.add(@read_patch(sealed.patch))
+  }
+
   history
 }
 
@@ -169,6 +207,12 @@ fn file_name(part: Part) -> Text { "{part.from}-{part.to}.patch" }
 fn Office.path_of(self, part: Part) -> Path { "{@folder}/parts/{file_name(part)}" }
 
 fn Office.read_patch(self, part: Part) -> Patch {
+  claim if succeeds {
+    any io.read(_, _) returned contents {
+      part.matches(contents) and Patch.decode(contents) is some(patch) and identical(patch, result)
+    }
+  }
+
   contents = io.read(@path_of(part))
   if not part.matches(contents) { fail error.other("{@path_of(part)} is damaged") }
   Patch.decode(contents) else fail error.other("{@path_of(part)} isn't a patch")
