@@ -91,6 +91,8 @@ pub fn Office.seal(edit self, rows: Rows) -> Part? {
       }
   }
 
+  claim before Catalog.seal(_, digest, patch) { digest == digest_of(rows) and was_written(patch) }
+
   previous = @table_at(@catalog.latest())
   changes = difference(previous.rows, rows)
   if changes.is_empty() { return none }
@@ -121,6 +123,11 @@ fn Office.restock(edit self, listed: [Part]) {
       and history.is_exact(patch)
   }
 
+  // The catalog gets no entry that `write_part` didn't make.
+  claim before Catalog.keep(_, full_copy, shortcuts, _) {
+    was_written(full_copy) and every part in shortcuts { was_written(part) }
+  }
+
   latest = @catalog.latest()
   if latest == 0 { return }
 
@@ -132,6 +139,9 @@ fn Office.restock(edit self, listed: [Part]) {
 
 fn Office.write_spans(self, history: History, spans: [Span], listed: [Part]) -> List<Part> {
   claim before Office.write_part(_, patch, _) { history.is_exact(patch) }
+  claim if succeeds {
+    every part in result { was_written(part) }
+  }
 
   var parts = List<Part>()
   history.compose_each(spans, patch => parts.push(@write_part(patch, listed)))
@@ -220,6 +230,20 @@ fn Office.read_patch(self, part: Part) -> Patch {
 
 // A part that was `listed` before this change is on the disk already, unless it has been damaged.
 fn Office.write_part(self, patch: Patch, listed: [Part] = []) -> Part {
+  claim if succeeds {
+    result.from == patch.from.number and result.to == patch.to.number
+  }
+
+  // The entry has the size and the checksum of the patch's bytes, and its file holds them.
+  claim if succeeds {
+    contents = patch.encode()
+    path = @path_of(result)
+    result.matches(contents)
+      and (io.save(path, contents, true) returned _
+        or (listed.has(result)
+          and any io.read(from, _) returned found { from == path and found == contents }))
+  }
+
   contents = patch.encode()
   part = Part {
     from: patch.from.number,
@@ -231,6 +255,8 @@ fn Office.write_part(self, patch: Patch, listed: [Part] = []) -> Part {
   if not (listed.has(part) and @file_holds(part, contents)) { io.save(@path_of(part), contents) }
   part
 }
+
+spec fn was_written(part: Part) -> Bool { Office.write_part returned part }
 
 fn Office.file_holds(self, part: Part, contents: [u8]) -> Bool {
   saved = io.read(@path_of(part)) catch io.Error { reason: :missing, .. } { return false }
