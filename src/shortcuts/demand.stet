@@ -2,6 +2,8 @@
 // from the oldest that a ship holds.
 import /src/history { Span }
 
+part proofs/demand
+
 pub data Demand {
   sizes: List<List<Size>>,  // As `sizes.measure` gives them.
   ships: List<Size>,        // How many ships hold each edition before the latest.
@@ -27,16 +29,63 @@ pub fn Demand.storage(self, from: Int, to: Int) -> Size {
   if to == from + 1 { 0 } else { @size(from, to) }
 }
 
+// What some steps take of the allowance, in all.
+pub spec fn Demand.stored_by(self, steps: [Span]) -> Int { steps.sum(span => @share(span)) }
+
+// The same as `storage`, with a value for every span.
+pub spec fn Demand.share(self, span: Span) -> Size {
+  if span.to == span.from + 1 {
+    0
+  } else {
+    @sizes.get(span.from)?.get(span.to - span.from - 1) else 0
+  }
+}
+
+// Whether a choice has only shortcuts within this history, and says truly what they take.
+pub spec fn Demand.is_sound(self, choice: Choice) -> Bool {
+  choice.stored == @stored_by(choice.shortcuts)
+    and every span in choice.shortcuts { span.from + 1 < span.to <= @sizes.size }
+}
+
+pub spec fn Demand.fits(self, choice: Choice) -> Bool {
+  @is_sound(choice) and choice.stored <= @allowance
+}
+
+// Whether a step is a sealed patch, or one of these shortcuts.
+pub spec fn is_kept(shortcuts: [Span], from: Int, to: Int) -> Bool {
+  to == from + 1 or any span in shortcuts { span.from == from and span.to == to }
+}
+
 // Returns the way on from each edition, if these shortcuts are kept. A tie goes to the full copy
 // or the sealed patch, since those take no storage.
 pub fn Demand.ways(self, shortcuts: [Span]) -> List<Way> {
+  claim result.size == @latest() + 1
+  claim every from, way in result {
+    if way.next is some(to) { is_kept(shortcuts, from, to) and to <= @latest() }
+  }
+
   var ends = List.filled_by(@latest(), from => List.filled(1, from + 1))
-  for span in shortcuts { ends[span.from].push(span.to) }
+  for span in shortcuts {
+    invariant ends.size == @latest()
+    invariant every from in 0..ends.size {
+      every to in ends[from] { is_kept(shortcuts, from, to) }
+    }
+
+    ends[span.from].push(span.to)
+  }
 
   var ways = List.filled(@latest(), Way { next: none, bytes: @full_copy })
   ways.push(Way { next: none, bytes: 0 })
   for from in reverse 0..@latest() {
+    invariant every at, way in ways {
+      if way.next is some(to) { is_kept(shortcuts, at, to) and to <= @latest() }
+    }
+
     for to in ends[from] {
+      invariant every at, way in ways {
+        if way.next is some(next) { is_kept(shortcuts, at, next) and next <= @latest() }
+      }
+
       bytes = @size(from, to) + ways[to].bytes
       if bytes < ways[from].bytes { ways[from] = Way { next: to, bytes } }
     }
@@ -47,10 +96,16 @@ pub fn Demand.ways(self, shortcuts: [Span]) -> List<Way> {
 
 // Returns the choice of just those shortcuts that some ship would use.
 pub fn Demand.choice(self, shortcuts: [Span]) -> Choice {
+  claim @is_sound(result) and result.stored <= @stored_by(shortcuts)
+
   ways = @ways(shortcuts)
   var choice = Choice { shortcuts: [], stored: 0, download: 0 }
   var is_reached = List.filled(@latest() + 1, false)
   for from, ships in @ships {
+    invariant @is_sound(choice)
+    invariant choice.stored <= @stored_before(shortcuts, from)
+
+    proof stored_before_grows(self, shortcuts, from, ways[from].next else from + 1)
     choice.download += ships * ways[from].bytes
     if (ships > 0 or is_reached[from]) and ways[from].next is some(to) {
       is_reached[to] = true

@@ -1,7 +1,7 @@
 // Finds a good choice quickly. The search starts from it, and falls back on it when a history is
 // too long to search in full.
 import /src/history { Span }
-import ./demand { Choice, Demand, Way }
+import ./demand { Choice, Demand, Way, dropping_frees, is_kept }
 
 // Prices are in bytes of download for each byte of storage.
 const lowest_price = 1e-6
@@ -12,9 +12,14 @@ const price_rounds = 16
 // fill the allowance exactly, so it tops up each choice that fits, and the nearest one that doesn't
 // once that has been trimmed.
 pub fn estimate(demand: Demand) -> Choice {
+  claim demand.fits(result)
+
   var low = lowest_price, high = highest_price
   var fitting: List<Choice> = [demand.choice([])], too_large: Choice? = none
   for _ in 0..price_rounds {
+    invariant every choice in fitting { demand.fits(choice) }
+    invariant if too_large is some(choice) { demand.is_sound(choice) }
+
     price = (low * high).sqrt()
     choice = demand.choice(worth_their_price(demand, price))
     if choice.stored <= demand.allowance {
@@ -33,6 +38,9 @@ pub fn estimate(demand: Demand) -> Choice {
 
 // Drops the shortcut that saves least for its size, until the rest fit.
 fn trimmed(demand: Demand, take start: Choice) -> Choice {
+  proved require demand.is_sound(start)
+  claim demand.fits(result)
+
   var choice = start
   while choice.stored > demand.allowance {
     dropped = choice.shortcuts.min_by(span => {
@@ -120,6 +128,9 @@ fn gather(
 
 // Adds the one shortcut that saves most and still fits, for as long as there is one.
 fn topped_up(demand: Demand, take start: Choice) -> Choice {
+  proved require demand.fits(start)
+  claim demand.fits(result)
+
   var choice = start
   while best_addition(demand, choice) is some(added) {
     choice = demand.choice(choice.shortcuts.filter(span => span.from != added.from) + [added])
@@ -130,10 +141,21 @@ fn topped_up(demand: Demand, take start: Choice) -> Choice {
 
 // A shortcut takes the place of any that starts at the same edition, and so may use its room.
 fn best_addition(demand: Demand, choice: Choice) -> Span? {
+  proved require demand.fits(choice)
+  claim if result is some(added) {
+    demand.stored_by(choice.shortcuts.filter(span => span.from != added.from)) + demand.share(added)
+      <= demand.allowance
+  }
+
   latest = demand.latest()
   ways = demand.ways(choice.shortcuts)
   var ends = List.filled_by(latest, from => from + 1)
-  for span in choice.shortcuts { ends[span.from] = span.to }
+  for span in choice.shortcuts {
+    invariant ends.size == latest
+      and every from in 0..latest { is_kept(choice.shortcuts, from, ends[from]) }
+
+    ends[span.from] = span.to
+  }
 
   offers = List.filled_by(latest, from => {
     room = demand.allowance - choice.stored + demand.storage(from, ends[from])
@@ -155,11 +177,21 @@ fn best_addition(demand: Demand, choice: Choice) -> Span? {
   }
 
   from = try savings.find_max_by(saving => saving)
-  if savings[from] == 0 { none } else { Span { from, to: try offers[from].next } }
+  if savings[from] == 0 { return none }
+  to = try offers[from].next
+  proof dropping_frees(demand, choice.shortcuts, from, ends[from])
+  proof if is_kept(choice.shortcuts, from, to) {
+    dropping_frees(demand, choice.shortcuts, from, to)
+  }
+
+  Span { from, to }
 }
 
 // Returns the cheapest way on from an edition, if one more shortcut from there may take `room`.
 fn best_offer(demand: Demand, ways: [Way], from: Size, room: Int) -> Way {
+  claim result == ways[from]
+    or (result.next is some(to) and from < to and demand.share(Span { from, to }) <= room)
+
   var offer = ways[from]
   for to in from + 2..=demand.latest() {
     size = demand.size(from, to)

@@ -18,6 +18,9 @@ type Search {
 
 // Returns the best choice that it finds in `max_steps`, which is `known` unless one beats that.
 pub fn search(demand: Demand, take known: Choice, max_steps: Int) -> Found {
+  proved require demand.fits(known)
+  claim demand.fits(result.choice)
+
   floors = floors_of(demand)
   var least = 0
   for edition, ships in demand.ships { least += ships * floors[edition] }
@@ -44,6 +47,10 @@ fn floors_of(demand: Demand) -> List<Int> {
 // The steps from the editions before `start` have been settled, and leave `room` for others. With
 // those steps, the fleet can't download fewer bytes than `least`.
 fn Search.go_on(edit self, demand: Demand, start: Int, room: Int, least: Int) {
+  proved require 0 <= room and demand.stored_by(@shortcuts) + room == demand.allowance
+  proved require demand.fits(@best)
+  claim demand.fits(@best) and @shortcuts == old @shortcuts
+
   if least >= @best.download or @steps_left < 0 { return }
 
   latest = demand.latest()
@@ -56,6 +63,8 @@ fn Search.go_on(edit self, demand: Demand, start: Int, room: Int, least: Int) {
   ships = @waiting[from]
   others = least - ships * @floors[from]
   for to in reverse from + 1..=latest {
+    invariant demand.fits(@best) and @shortcuts == old @shortcuts
+
     storage = demand.storage(from, to)
     if storage > room { continue }
 
