@@ -79,12 +79,37 @@ pub fn Catalog.seal(edit self, digest: Digest, patch: Part) {
   @sealed.push(Sealed { digest, patch })
 }
 
-pub fn Catalog.keep(edit self, full_copy: Part, take shortcuts: List<Part>, is_best_choice: Bool) {
-  require full_copy.from == 0 and full_copy.to == @latest()
-  require every part in shortcuts { part.to <= @latest() }
-  require shortcuts.sum(part => part.size) <= @allowance
+// The shortcuts were chosen by a prediction of their sizes. If that was ever too low, those that
+// don't fit are left out, since no shortcut is worth stopping a seal for, and `status` then doesn't
+// call the choice the best.
+pub fn Catalog.keep(edit self, full_copy: Part, chosen: [Part], is_best_choice: Bool) {
+  proved require full_copy.from == 0 and full_copy.to == @latest()
+  proved require every part in chosen { part.to <= @latest() }
+  claim never panics
+  claim @full_copy == full_copy and every part in @shortcuts { chosen.has(part) }
+  claim if bytes_of(chosen) <= @allowance {
+    @shortcuts == chosen and @is_best_choice == is_best_choice
+  } else {
+    not @is_best_choice
+  }
 
-  (@full_copy, @shortcuts, @is_best_choice) = (full_copy, shortcuts, is_best_choice)
+  var fitting = List<Part>(), room = @allowance
+  for done, part in chosen {
+    invariant bytes_of(fitting) + room == @allowance and fitting.size <= done
+    invariant every kept in fitting { chosen.has(kept) }
+    invariant if fitting.size == done {
+      fitting == chosen[..done]
+    } else {
+      bytes_of(chosen[..done]) > @allowance
+    }
+
+    if part.size > room { continue }
+    room -= part.size
+    fitting.push(part)
+  }
+
+  @is_best_choice = is_best_choice and fitting.size == chosen.size
+  (@full_copy, @shortcuts) = (full_copy, fitting)
 }
 
 // The shortcuts have to be chosen again after this.

@@ -103,7 +103,7 @@ fn text_size(text: Str) -> Size { number_size(text.size) + text.size }
 
 fn number_size(number: Size) -> Size {
   if number < 24 { return 1 }
-  var size = 2
-  while number >> (8 * (size - 1)) > 0 { size += 1 }
+  var size = 2, rest = number >> 8
+  while rest > 0 { (size, rest) = (size + 1, rest >> 8) }
   size
 }

@@ -43,3 +43,9 @@ test "the order of the rows changes neither the digest nor the patch" {
 test "the digest sees where a key ends" {
   expect digest_of(Map.of_pairs([("ab", "c")])) != digest_of(Map.of_pairs([("a", "bc")]))
 }
+
+test "a patch's size is predicted exactly" (patch: Patch) {
+  change_bytes = patch.changes.entry_list().sum(entry => change_size(entry.key, entry.value))
+  expect patch.encode().size
+    == patch_size(patch.from.number, patch.to.number, patch.changes.size, change_bytes)
+}

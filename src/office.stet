@@ -128,6 +128,17 @@ fn Office.restock(edit self, listed: [Part]) {
     was_written(full_copy) and every part in shortcuts { was_written(part) }
   }
 
+  // The choice is made for this fleet and allowance, and the catalog gets what was chosen.
+  claim before choose(_, held, _, allowance, _) {
+    held == (old @catalog).fleet.values() and allowance == old @catalog.allowance
+  }
+
+  claim before Catalog.keep(_, _, shortcuts, is_best) {
+    last choose returned chosen and is_best == chosen.is_best and every span in chosen.shortcuts {
+      any part in shortcuts { part.from == span.from and part.to == span.to }
+    }
+  }
+
   latest = @catalog.latest()
   if latest == 0 { return }
 
@@ -143,8 +154,21 @@ fn Office.write_spans(self, history: History, spans: [Span], listed: [Part]) -> 
     every part in result { was_written(part) }
   }
 
+  claim if succeeds {
+    in_order = spans.sorted_by(span => span.from)
+    result.size == spans.size
+      and every i, part in result { part.from == in_order[i].from and part.to == in_order[i].to }
+  }
+
   var parts = List<Part>()
-  history.compose_each(spans, patch => parts.push(@write_part(patch, listed)))
+  spec in_order = spans.sorted_by(span => span.from)
+  history.compose_each(spans, patch => {
+    invariant parts.size <= spans.size
+      and every i, part in parts { part.from == in_order[i].from and part.to == in_order[i].to }
+
+    parts.push(@write_part(patch, listed))
+  })
+
   parts
 }
 
