@@ -1,7 +1,56 @@
 import cli
+import file_changes
+import file_trees
 import io
+import ./catalog { Catalog }
+import ./downloads
+import ./editions { Table }
+import ./office
 import ./office_commands
+import ./ship
 import ./ship_commands
+
+// No command alters or drops a sealed edition's entry. A catalog is begun only in an empty folder.
+claim before office.save_catalog(_, saved) {
+  if office.decode_catalog called {
+    last office.decode_catalog returned some(was) and was.sealed.is_prefix_of(saved.sealed)
+  } else {
+    last io.list_names returned names and names.all(name => file_trees.is_unfinished(name))
+  }
+}
+
+// A ship is saved only with the table that it had, or the one that its latest patch gave.
+claim before ship.Ship.save(aboard) {
+  if Table.patched called {
+    last Table.patched returned next and identical(aboard.state.held, next)
+  } else {
+    (last ship.load returned some(state) and identical(aboard.state.held, state.held))
+      or (last ship.load returned none and aboard.state.held.edition.number == 0)
+  }
+}
+
+// Each of these has claims on its callers, which no new caller can go around.
+claim never uses office.Office.write_part except [office.Office.seal, office.Office.restock]
+claim never uses Catalog.seal except [office.Office.seal]
+claim never uses Catalog.keep except [office.Office.restock]
+claim never uses office.Office.remove_file except [office.Office.remove_unlisted_parts]
+claim never uses office.Office.remove_unlisted_parts except [office.change]
+claim never uses Table.patched except [ship.Ship.apply_first]
+
+// Nothing else writes or removes a file.
+claim never uses files except [
+  files.read,
+  io.lock,
+  io.make_folders,
+  file_changes.remove_temps,
+  office.save_catalog,
+  office.Office.write_part,
+  office.Office.remove_file,
+  office_commands.save_plan,
+  ship.Ship.save,
+  downloads.Downloads.add,
+  downloads.Downloads.remove_where,
+]
 
 // Publishes editions of a table, so that ships can catch up with few bytes.
 type Side =
@@ -17,8 +66,8 @@ Ship is cli.Cli { folder as "FOLDER", command as "COMMAND" }
 
 fn run(side: Side) {
   output = match side {
-    :office(office) => office_commands.run(office.folder.path(), office.command)
-    :ship(ship) => ship_commands.run(ship.folder.path(), ship.command)
+    :office(given) => office_commands.run(given.folder.path(), given.command)
+    :ship(given) => ship_commands.run(given.folder.path(), given.command)
   }
 
   io.write_stdout(output)

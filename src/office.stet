@@ -39,6 +39,11 @@ pub fn open_to_read(folder: Path) -> Office { open(folder, is_read_only: true) }
 // saved even if it's the same, since a run that was cut off may have left it visible but not yet on
 // the disk.
 pub fn change<T: Owned, E>(folder: Path, work: fn(edit Office) -> T fails E) -> T {
+  // Parts are removed only once the catalog that doesn't list them has been saved.
+  claim before Office.remove_unlisted_parts(shore) {
+    last save_catalog(_, saved) returned _ and identical(saved, shore.catalog)
+  }
+
   var office = open(folder, is_read_only: false)
   io.make_folders("{folder}/parts")
   listed = office.catalog.kept()
@@ -288,10 +293,16 @@ fn Office.file_holds(self, part: Part, contents: [u8]) -> Bool {
 }
 
 fn Office.remove_unlisted_parts(self) {
+  claim before Office.remove_file(_, name) {
+    every part in @catalog.kept() { name != file_name(part) }
+  }
+
   listed = Set.of(@catalog.kept().map(part => file_name(part)))
   for name in io.list_names("{@folder}/parts") {
-    if name.ends_with(".patch") and not listed.has(name) { io.remove("{@folder}/parts/{name}") }
+    if name.ends_with(".patch") and not listed.has(name) { @remove_file(name) }
   }
 
   _ = file_changes.remove_temps("{@folder}/parts")
 }
+
+fn Office.remove_file(self, name: Str) { io.remove("{@folder}/parts/{name}") }

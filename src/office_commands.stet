@@ -5,6 +5,7 @@ import io
 import ./catalog { Catalog }
 import ./office
 import ./planner { total_size }
+import ./plans { Plan }
 import ./spreadsheet
 
 pub type Command =
@@ -73,15 +74,16 @@ fn seal(folder: Path, csv: Path) -> Text {
 
 fn plan(folder: Path, held: Size, out: Path?) -> Text {
   made = office.plan(folder, held)
-  if out is some(path) {
-    if io.is_within(path, folder) {
-      fail error.other("a plan can't be saved in the office's folder")
-    }
+  if out is some(path) { save_plan(folder, made, path) }
+  made.describe()
+}
 
-    io.save(path, made.encode())
+fn save_plan(folder: Path, made: Plan, path: Path) {
+  if io.is_within(path, folder) {
+    fail error.other("a plan can't be saved in the office's folder")
   }
 
-  made.describe()
+  io.save(path, made.encode())
 }
 
 fn status(catalog: Catalog) -> Text {

@@ -64,6 +64,9 @@ fn Ship.save(edit self) {
 
 // The plan takes the place of any earlier one.
 pub fn Ship.accept(edit self, plan: Plan) {
+  claim before Ship.save(_) { plan.start == old @state.held.edition }
+  claim if succeeds { @state.steps == plan.steps and Ship.save returned _ }
+
   held = @state.held.edition
   if plan.start.number != held.number {
     fail error.other(
@@ -138,6 +141,15 @@ fn Ship.apply_first(edit self, step: Part) {
   // The ship is saved only with the table that a patch gave, and never after one was refused.
   claim before Ship.save(ship) {
     last Table.patched returned next and identical(ship.state.held, next)
+  }
+
+  // The patch is the one that the plan names, and it's tried on the ship's own table.
+  claim before Table.patched(held, patch) {
+    identical(held, old @state.held)
+      and last Downloads.verified returned contents
+      and step.matches(contents)
+      and Patch.decode(contents) is some(decoded)
+      and identical(decoded, patch)
   }
 
   patch = Patch.decode(@downloads.verified(step)) else fail error.other("the {step} can't be read")
