@@ -120,6 +120,10 @@ pub fn Catalog.allow(edit self, allowance: Size) {
 
 pub fn Catalog.report(edit self, ship: Str, held: Size) {
   require held <= @latest()
+  claim @fleet.get(ship) == held
+  claim every other: Text {
+    other == ship or @fleet.get(other) == (old @fleet).get(other)
+  }
 
   @fleet[ship] = held
 }

@@ -131,6 +131,20 @@ test "the office knows what each ship last reported" with scenarios {
   })
 }
 
+test "only a report says what a ship holds, and the latest counts even if it's older"
+    with scenarios {
+  with_office(() => {
+    _ = ok("office shore report kwai 2")
+    _ = ok("office shore report kwai 0")
+    reported = ok("office shore status")
+    expect reported.ends_with("ships: 1\n  kwai: edition 0, 139 bytes to download\n")
+
+    accept_plan("kwai", 0)
+    finish_plan("kwai")
+    expect ok("office shore status") == reported
+  })
+}
+
 table OfficeCommand | arguments: Str {
   seal_after        | "office shore seal after.csv"
   seal_calm         | "office shore seal calm.csv"
@@ -435,6 +449,13 @@ test "the shortcuts follow the allowance and the fleet" with scenarios {
   })
 }
 
+test "every plan is the smallest by the sizes of the office's files" with scenarios {
+  with_fleet(() => {
+    _ = ok("office shore allow {each(0, 105, 227)}")
+    for held in 0..=6 { expect planned_bytes(held) == least_bytes_on_disk(held, 6) }
+  })
+}
+
 test "a ship's shortcut gives the latest rows, even if it's dropped halfway" with scenarios {
   with_fleet(() => {
     accept_plan("kwai", 3)
@@ -522,6 +543,26 @@ fn shortcut_bytes_on_disk(latest: Int) -> Int {
   total
 }
 
+// Returns the fewest bytes that take a ship to the latest edition, by the sizes of the files alone.
+fn least_bytes_on_disk(held: Int, latest: Int) -> Int {
+  var least = Map.of_pairs([(held, 0), (0, 0)])
+  for from in 0..latest {
+    spent = copy least.get(from) else continue
+    for to in from + 1..=latest {
+      file = read_file_bytes("shore/parts/{from}-{to}.patch") else continue
+      least[to] = min(least.get(to) else Int.max_value(), spent + file.size)
+    }
+  }
+
+  least[latest]
+}
+
+fn planned_bytes(held: Int) -> Int {
+  _ = ok("office shore plan {held} --out plan")
+  plan = Plan.decode(read_file_bytes("plan") else []) else panic("the plan was saved")
+  plan.steps.sum(step => step.size)
+}
+
 test "in any order of events, each ship holds a sealed edition, and can reach the latest" (
   events: List<Event>,
 ) with scenarios {
@@ -558,6 +599,9 @@ test "in any order of events, each ship holds a sealed edition, and can reach th
       expect checked_edition(ship, sealed) == sealed.size - 1
     }
 
-    for edition, text in sealed { expect ok("office shore export {edition}") == text }
+    for edition, text in sealed {
+      expect ok("office shore export {edition}") == text
+      expect planned_bytes(edition) == least_bytes_on_disk(edition, sealed.size - 1)
+    }
   })
 }

@@ -133,9 +133,12 @@ fn Office.restock(edit self, listed: [Part]) {
     was_written(full_copy) and every part in shortcuts { was_written(part) }
   }
 
-  // The choice is made for this fleet and allowance, and the catalog gets what was chosen.
-  claim before choose(_, held, _, allowance, _) {
-    held == (old @catalog).fleet.values() and allowance == old @catalog.allowance
+  // The choice is made for this fleet, allowance and full copy, and the catalog gets what was
+  // chosen.
+  claim before choose(_, held, full_copy, allowance, _) {
+    held == (old @catalog).fleet.values()
+      and allowance == old @catalog.allowance
+      and any Office.write_part returned part { part.from == 0 and part.size == full_copy }
   }
 
   claim before Catalog.keep(_, _, shortcuts, is_best) {
@@ -267,7 +270,8 @@ fn Office.write_part(self, patch: Patch, listed: [Part] = []) -> Part {
   claim if succeeds {
     contents = patch.encode()
     path = @path_of(result)
-    result.matches(contents)
+    result.size == contents.size
+      and result.checksum == sha256.sha256(contents)
       and (io.save(path, contents, true) returned _
         or (listed.has(result)
           and any io.read(from, _) returned found { from == path and found == contents }))

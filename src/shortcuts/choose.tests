@@ -1,7 +1,7 @@
 import /src/editions { Patch, Table }
 import /src/helpers { Sample, history_of }
 import /src/rows { Rows, difference }
-import ./model { fleet_download, least_download, storage_of }
+import ./model { fleet_download, least_download, seafaring_demand, storage_of }
 
 // The problem as the model takes it. Every size is that of a real patch, the ships are counted
 // afresh, and the editions keep their own numbers.
@@ -68,4 +68,9 @@ test "a choice is called the best only if the search finished" {
   expect not cut_short.is_best
   expect storage_of(demand, cut_short.shortcuts) <= 110
   check_is_best(tables, held, 110)
+}
+
+test "the search has steps enough for these three-week histories" {
+  demand = seafaring_demand(u64(each(0..3)), 21, 1500)
+  expect search(demand, estimate(demand), max_search_steps).is_best
 }
