@@ -1,3 +1,4 @@
+import codec
 import ./helpers { Sample }
 import ./rows { difference }
 
@@ -48,4 +49,12 @@ test "a patch's size is predicted exactly" (patch: Patch) {
   change_bytes = patch.changes.entry_list().sum(entry => change_size(entry.key, entry.value))
   expect patch.encode().size
     == patch_size(patch.from.number, patch.to.number, patch.changes.size, change_bytes)
+}
+
+// A plan never expires, so a later release has to make a dropped part again to the very same bytes.
+test "a patch's bytes never change" {
+  from = Table(1, Map.of_pairs([("Suva", ",open"), ("Apia", ",open")]))
+  to = Table(300, Map.of_pairs([("Suva", ",closed"), ("Niue", ",new")]))
+  expect codec.hex(sha256.sha256(patch_between(from, to).encode()))
+    == "0146e780493b993b5b5aa109fc397eadaab6839777765fae23f909fee6c1f150"
 }

@@ -27,6 +27,12 @@ fn damage(path: Str) {
   write_file(path, contents)
 }
 
+// Returns the names of a folder's files, hidden ones too.
+fn files_in(folder: Str) -> List<Text> {
+  paths = scenarios.main_host().edit_disk(disk => disk.files.keys())
+  paths.filter_map(path => path.strip_prefix("{folder}/").map(name => "{name}")).sorted()
+}
+
 // Starts with an office that has sealed `calm` and then `storm`.
 fn with_office(scene: fn()) {
   files = [("calm.csv", calm.bytes), ("storm.csv", storm.bytes), ("after.csv", after.bytes)]
@@ -166,6 +172,35 @@ test "two of the office's commands at once act as if one ran first" (
   with_office(() => check_concurrent(first.arguments, second.arguments))
 }
 
+test "two offices, or two new ships, can't both start in one folder" with scenarios {
+  with_office(() => {
+    _ = ok("office shore plan 0 --out early")
+    seal(after)
+    _ = ok("office shore plan 0 --out late")
+    if each(true, false) {
+      (first, second) = ("office fresh init --allowance 1", "office fresh init --allowance 2")
+      check_concurrent(first, second, reads: ["office fresh status"])
+    } else {
+      check_concurrent("ship new accept early", "ship new accept late", reads: ["ship new status"])
+    }
+  })
+}
+
+test "whatever fails, a new office can start, and its first edition lasts" with scenarios {
+  with_office(() => {
+    init = "office new/shore init --allowance 1000"
+    first_try = simulate(() => run_command(init))
+    if read_file_bytes("new/shore/catalog") is none {
+      expect first_try.exit_code != 0
+      _ = ok(init)
+    }
+
+    _ = ok("office new/shore seal calm.csv")
+    scenarios.power_loss()
+    expect ok("office new/shore export") == calm
+  })
+}
+
 test "whatever fails, the office's change is made whole or not at all" with scenarios {
   with_office(
     () => check_all_or_nothing(
@@ -246,7 +281,8 @@ test "an interrupted download repeats at most 64 KiB" with scenarios {
     expect run_command("ship aranui fetch shore") == refused(`"shore/parts/0-3.patch" is damaged`)
     scenarios.power_loss()
 
-    write_file("shore/parts/0-3.patch", whole)
+    // The rest comes from the same file, or from a copy that the office has to make again.
+    if each(true, false) { write_file("shore/parts/0-3.patch", whole) } else { seal(calm) }
     fetched = ok("ship aranui fetch shore").words().get(1)?.to_int() else panic("it gives a count")
     expect fetched - (whole.size - arrived) <= 65_536
     _ = ok("ship aranui apply")
@@ -261,6 +297,19 @@ test "a new plan keeps what has been downloaded" with scenarios {
     accept_plan("kwai", 3)
     expect ok("ship kwai fetch shore").starts_with("fetched 165 bytes\n")
     expect ok("ship kwai apply --max-steps 2").contains("holds edition 5, with 1 step left")
+  })
+}
+
+test "a new plan removes what it has no use for, even what a failed fetch left" with scenarios {
+  with_ship(() => {
+    _ = ok("ship kwai fetch shore --max-bytes 50")
+    expect files_in("kwai/downloads").size == 1
+
+    // A power cut may bring back a piece that was removed, which is only removed again.
+    _ = simulate(except: [:power_loss], () => run_command("ship kwai fetch shore"))
+    seal(calm)
+    accept_plan("kwai", 3)
+    expect files_in("kwai") == ["ship"]
   })
 }
 
@@ -485,6 +534,18 @@ test "whatever fails while the shortcuts change, the catalog has all of its part
     accept_plan("kwai", 3)
     finish_plan("kwai")
     expect ok("ship kwai export") == ok("office shore export")
+  })
+}
+
+test "what a failed change left behind is removed by the next" with scenarios {
+  with_fleet(() => {
+    _ = ok("office shore allow 0")
+    without_shortcuts = files_in("shore")
+
+    // A power cut may bring back a temporary file that was removed, which is only removed again.
+    _ = simulate(except: [:power_loss], () => run_command("office shore allow 1000"))
+    _ = ok("office shore allow 0")
+    expect files_in("shore") == without_shortcuts and without_shortcuts.size == 8
   })
 }
 

@@ -20,3 +20,9 @@ test "an older full copy can begin a plan" {
 expect cheapest_route([part(0, 1, 9)], 1, 1) == []
 expect cheapest_route([], 0, 0) == []
 expect cheapest_route([part(1, 2, 9)], 1, 3) is none
+
+test "a part matches only bytes of its size and its checksum" {
+  open = Part { from: 1, to: 2, size: 4, checksum: sha256.sha256("open") }
+  expect open.matches("open") and not open.matches("oven")
+  expect not Part { ..open, size: 5 }.matches("open")
+}
