@@ -90,6 +90,7 @@ pub fn Office.seal(edit self, rows: Rows) -> Part? {
     last Office.history_to returned history
       and was_read_from(history, old @catalog.sealed)
       and patch.from == history.editions[old @catalog.latest()]
+      and patch.to.number == old @catalog.latest() + 1
       and patch.to.digest == digest_of(rows)
       and every key: Text {
         row_after(history.row_at(patch.from.number, key), patch.changes, key) == rows.get(key)
@@ -128,6 +129,11 @@ fn Office.restock(edit self, listed: [Part]) {
       and history.is_exact(patch)
   }
 
+  // None takes a sealed patch's file, except that edition 1's patch is also its full copy.
+  claim before Office.write_part(_, patch, _) {
+    patch.from.number + 1 < patch.to.number or patch.from.number == 0
+  }
+
   // The catalog gets no entry that `write_part` didn't make.
   claim before Catalog.keep(_, full_copy, shortcuts, _) {
     was_written(full_copy) and every part in shortcuts { was_written(part) }
@@ -157,7 +163,11 @@ fn Office.restock(edit self, listed: [Part]) {
 }
 
 fn Office.write_spans(self, history: History, spans: [Span], listed: [Part]) -> List<Part> {
-  claim before Office.write_part(_, patch, _) { history.is_exact(patch) }
+  claim before Office.write_part(_, patch, _) {
+    history.is_exact(patch)
+      and spans.any(span => span.from == patch.from.number and span.to == patch.to.number)
+  }
+
   claim if succeeds {
     every part in result { was_written(part) }
   }
@@ -246,6 +256,11 @@ pub fn Source.read(self, offset: Size, count: Size) -> List<u8> {
 
 fn file_name(part: Part) -> Text { "{part.from}-{part.to}.patch" }
 
+// Parts that lead between different editions never share a file.
+pub proof fn file_names_differ(one: Part, other: Part) {
+  claim if file_name(one) == file_name(other) { one.from == other.from and one.to == other.to }
+}
+
 fn Office.path_of(self, part: Part) -> Path { "{@folder}/parts/{file_name(part)}" }
 
 fn Office.read_patch(self, part: Part) -> Patch {
@@ -264,6 +279,15 @@ fn Office.read_patch(self, part: Part) -> Patch {
 fn Office.write_part(self, patch: Patch, listed: [Part] = []) -> Part {
   claim if succeeds {
     result.from == patch.from.number and result.to == patch.to.number
+  }
+
+  // It writes no file but that part's, and nothing but the patch's bytes.
+  claim before io.save(path, contents, _) {
+    contents == patch.encode()
+      and last Office.path_of(_, part) returned named
+      and named == path
+      and part.from == patch.from.number
+      and part.to == patch.to.number
   }
 
   // The entry has the size and the checksum of the patch's bytes, and its file holds them.
