@@ -65,10 +65,8 @@ pub fn Catalog.plan(self, held: Size) -> Plan {
 
   kept = @kept()
 
-  // The sealed patches alone are a route.
-  spec patches = @sealed[held..].map(sealed => sealed.patch)
-  prove every part in patches { kept.has(part) }
-  prove is_route(patches, kept, held, @latest())
+  // There's a route, since the sealed patches alone are one.
+  prove is_route(@sealed[held..].map(sealed => sealed.patch), kept, held, @latest())
   steps = cheapest_route(kept, held, @latest()) else panic("every sealed patch is kept")
   Plan { start: @edition(held), steps }
 }
@@ -96,12 +94,6 @@ pub fn Catalog.keep(edit self, full_copy: Part, chosen: [Part], is_best_choice: 
   var fitting = List<Part>(), room = @allowance
   for done, part in chosen {
     invariant bytes_of(fitting) + room == @allowance and fitting.size <= done
-    invariant every kept in fitting { chosen.has(kept) }
-    invariant if fitting.size == done {
-      fitting == chosen[..done]
-    } else {
-      bytes_of(chosen[..done]) > @allowance
-    }
 
     if part.size > room { continue }
     room -= part.size

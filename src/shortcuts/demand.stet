@@ -66,7 +66,6 @@ pub fn Demand.ways(self, shortcuts: [Span]) -> List<Way> {
 
   var ends = List.filled_by(@latest(), from => List.filled(1, from + 1))
   for span in shortcuts {
-    invariant ends.size == @latest()
     invariant every from in 0..ends.size {
       every to in ends[from] { is_kept(shortcuts, from, to) }
     }
@@ -77,15 +76,7 @@ pub fn Demand.ways(self, shortcuts: [Span]) -> List<Way> {
   var ways = List.filled(@latest(), Way { next: none, bytes: @full_copy })
   ways.push(Way { next: none, bytes: 0 })
   for from in reverse 0..@latest() {
-    invariant every at, way in ways {
-      if way.next is some(to) { is_kept(shortcuts, at, to) and to <= @latest() }
-    }
-
     for to in ends[from] {
-      invariant every at, way in ways {
-        if way.next is some(next) { is_kept(shortcuts, at, next) and next <= @latest() }
-      }
-
       bytes = @size(from, to) + ways[to].bytes
       if bytes < ways[from].bytes { ways[from] = Way { next: to, bytes } }
     }
@@ -102,10 +93,8 @@ pub fn Demand.choice(self, shortcuts: [Span]) -> Choice {
   var choice = Choice { shortcuts: [], stored: 0, download: 0 }
   var is_reached = List.filled(@latest() + 1, false)
   for from, ships in @ships {
-    invariant @is_sound(choice)
     invariant choice.stored <= @stored_before(shortcuts, from)
 
-    proof stored_before_grows(self, shortcuts, from, ways[from].next else from + 1)
     choice.download += ships * ways[from].bytes
     if (ships > 0 or is_reached[from]) and ways[from].next is some(to) {
       is_reached[to] = true

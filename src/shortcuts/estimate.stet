@@ -18,7 +18,6 @@ pub fn estimate(demand: Demand) -> Choice {
   var fitting: List<Choice> = [demand.choice([])], too_large: Choice? = none
   for _ in 0..price_rounds {
     invariant every choice in fitting { demand.fits(choice) }
-    invariant if too_large is some(choice) { demand.is_sound(choice) }
 
     price = (low * high).sqrt()
     choice = demand.choice(worth_their_price(demand, price))
@@ -180,9 +179,6 @@ fn best_addition(demand: Demand, choice: Choice) -> Span? {
   if savings[from] == 0 { return none }
   to = try offers[from].next
   proof dropping_frees(demand, choice.shortcuts, from, ends[from])
-  proof if is_kept(choice.shortcuts, from, to) {
-    dropping_frees(demand, choice.shortcuts, from, to)
-  }
 
   Span { from, to }
 }

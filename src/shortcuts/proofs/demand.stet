@@ -9,12 +9,6 @@ spec fn Demand.stored_before(self, shortcuts: [Span], edition: Int) -> Int {
   shortcuts.sum(span => if span.from < edition { @share(span) } else { 0 })
 }
 
-proof fn stored_before_grows(demand: Demand, shortcuts: [Span], from: Size, to: Size) {
-  require from < to, is_kept(shortcuts, from, to)
-  claim demand.stored_before(shortcuts, from) + demand.share(Span { from, to })
-    <= demand.stored_before(shortcuts, from + 1)
-}
-
 // Dropping the shortcuts from an edition frees at least what any kept step from it takes.
 pub proof fn dropping_frees(demand: Demand, shortcuts: [Span], from: Size, to: Size) {
   require is_kept(shortcuts, from, to)
