@@ -73,6 +73,7 @@ pub fn Catalog.plan(self, held: Size) -> Plan {
 
 pub fn Catalog.seal(edit self, digest: Digest, patch: Part) {
   require patch.from == @latest() and patch.to == patch.from + 1
+  claim @sealed == old @sealed + [Sealed { digest, patch }]
 
   @sealed.push(Sealed { digest, patch })
 }
