@@ -45,4 +45,6 @@ SPEC.md is a short brief, so these were decided here. The owner may want them ot
   an empty folder.
 - During a change, or after one that was cut off, the old shortcuts are on the disk beside the new.
   They're removed when a change finishes.
+- A power cut may bring back a temporary file or a piece of a download that had just been removed. It
+  does no harm, and goes at the office's next change or the ship's next `accept` or `apply`.
 - Commands on the same folder take turns, except that a ship's `export` never waits.

@@ -73,33 +73,57 @@ by the square of the longest absence (16 s for ten years and 200 ships), so reti
 
 ## What's proved
 
-- Composing patches gives exactly the rows that they give in order, and the result names no row that
-  ends as it began. Picking the right patches and starting rows for a shortcut is only tested.
-- A patch is refused unless the table is the edition that it was made from, by both number and
-  SHA-256 digest. A full copy replaces any edition. When a ship applies a step, it saves only the
-  table that the patch gave.
-- A plan leads from the ship's edition to the latest by parts in the catalog, and no other way through
-  its patches, shortcuts and full copies has fewer bytes. That there always is a plan, and that the
-  catalog's sizes are those of the files, is only tested.
-- No change to the catalog alters or drops a sealed edition's entry. Keeping its file is only tested.
+The proofs are about one run of a command. They stop at the calls that read and write files, so they
+don't cover a crash, or another program that changes the folder.
+
+- **Shortcuts.** Every shortcut and full copy that the office writes is composed from the sealed patches
+  that its catalog lists. It gives exactly the rows that they give in order, and names no row that ends
+  as it began. A sealed patch turns the latest edition into the rows that were given, and a patch's
+  bytes read back as that patch.
+- **The right edition.** A patch is refused unless the table is the edition that it was made from, by
+  both number and SHA-256 digest. A full copy replaces any edition. A ship accepts only a plan for the
+  edition that it holds, and no command saves it with any table but the one it had or the one that a
+  patch gave. That a good patch is applied, and not refused for its result, is only tested.
+- **Plans.** The catalog has a plan from every edition, unless a route would pass 2^56 bytes. The plan
+  leads to the latest edition by parts in the catalog, and no other way through its patches, shortcuts
+  and full copies has fewer bytes. Each part enters the catalog with the size and checksum of the bytes
+  that were written to its file, or found there already. Printing and saving the plan is only tested.
+- **The allowance.** The catalog's shortcuts never take more than the allowance. The chosen ones fit it
+  by their predicted sizes, and recording them can't fail. That the predictions are the real sizes is
+  only tested.
+- **What the choice is based on.** The search is given the allowance, the full copy's size, and the
+  number of ships at each edition that a shortcut could help. The catalog calls a choice the best only
+  if the search said that it finished, or there was no such ship. That it then is the best is only
+  tested.
+- **Sealed editions.** No command saves a catalog that alters or drops a sealed edition's entry. No
+  later seal or shortcut is written over its patch's file, though the full copy of edition 1 is that
+  same file. A part's file is removed only after a catalog that doesn't list it has been saved. That
+  `plan --out` stays out of the office's folder is only tested.
+- **Downloads.** A fetch reads at most 64 KiB at a time, and saves that before it reads more. That the
+  next fetch carries on from there is only tested.
 
 ## What's checked at run time
 
-- The shortcuts fit the allowance, at every change to the office.
-- Every catalog, plan, part and ship's table matches its checksum before it's used.
+- Every catalog, plan, part and ship's table matches its checksum before it's used. That includes a
+  dropped part that the office makes again for a ship.
 - After each step, the ship's rows have the digest of the edition that the patch names.
+- Each chosen shortcut fits by its real size. If a prediction was ever too low, the office would leave
+  that shortcut out and say "the best choice found", and the seal would go ahead.
 
 ## What's only tested
 
-- **The choice of shortcuts.** On short histories it's compared with every set that fits. The estimate
-  that a long search falls back on saves at least 99% as much as the best choice on 40 generated
-  fortnights. It has no such guarantee on others.
+- **The choice of shortcuts.** On histories of up to six editions it's compared with every set that
+  fits, on made-up sizes and on real patches and fleets. The predicted sizes are compared with real
+  patches. The estimate that a long search falls back on saves at least 99% as much as the best choice
+  on 40 generated fortnights. It has no such guarantee on others. That choosing never panics is only
+  tested too.
 - **Crashes and resuming.** Both sides are tested against kills, power cuts and a failing disk at each
   file operation, and with two commands at once.
-- Reading and writing CSV, the commands, and whole voyages, on generated events and on 50,000 rows.
+- Reading and writing CSV, the commands, tidying up, and whole voyages, on generated events and on
+  50,000 rows.
 
 ## Where things are
 
 `rows`, `editions`, `history`, `planner` and `shortcuts/` in src/ are the logic, and touch no files.
-`office`, `ship` and `downloads` keep the folders, and each begins with its layout. NOTES.md has the
-rules, and the decisions that SPEC.md left open.
+`office`, `ship` and `downloads` keep the folders, and each begins with its layout. main.stet has the
+claims that cover every command. NOTES.md has the rules, and the decisions that SPEC.md left open.
