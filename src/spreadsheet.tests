@@ -31,3 +31,9 @@ test "so do commas, quotes and line breaks" {
   key = each("a,b", "\"", "\n", "\r\n", " ", "\u{feff}Nukuʻalofa")
   check_round_trip(Map.of_pairs([("{key}", "{each("", "a,b", "\"", "\n", "\r")}")]))
 }
+
+test "a key that's quoted only when it stands alone keeps the rest of its row" {
+  agent = each("Tui", "", "É")
+  exported = format(parse("port,agent\n\\.,{agent}\n"))
+  expect csv.rows(exported, ',') == [["port", "agent"], ["\\.", "{agent}"]]
+}
