@@ -37,3 +37,28 @@ test "a key that's quoted only when it stands alone keeps the rest of its row" {
   exported = format(parse("port,agent\n\\.,{agent}\n"))
   expect csv.rows(exported, ',') == [["port", "agent"], ["\\.", "{agent}"]]
 }
+
+// Every text of one or two characters, from ASCII and a few others, in order.
+fn short_texts() -> List<Text> {
+  letters = List.filled_by(128, code => "{Char(u8(code))}") + ["É", "\u{feff}"]
+  (letters + letters.flat_map(first => letters.map(second => first + second))).sorted()
+}
+
+// How a cell is quoted depends on its place in the row, and on whether it has neighbors.
+test "every short cell comes back, in each column of a table of each width" {
+  width = each(1..=3)
+  (column, neighbor) = (each(0..width), each("", "Tui"))
+  var cells: List<List<Text>> = [List.filled_by(width, at => "column {at}")]
+  for number, text in short_texts() {
+    var row = List.filled(width, "{neighbor}")
+    row[0] = number.zero_pad(5)
+    row[column] = text
+    cells.push(row)
+  }
+
+  var writer = csv.Writer.for_programs(',')
+  for row in cells { writer.write_row(row) }
+  exported = csv.rows(format(parse(writer.take_text())), ',')
+  expect exported.size == cells.size
+  for at, row in cells { expect exported[at] == row }
+}
