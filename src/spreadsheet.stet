@@ -28,9 +28,7 @@ pub fn parse(text: Str) -> Rows {
     key = reader.row[0]
     if key == header_key { fail Problem.empty_key(reader.line) }
     if rows.has(key) { fail Problem.repeated_key(reader.line, key) }
-
-    // What's kept is the text that follows the key, from its comma on.
-    rows[key] = joined(reader.row)[joined([key]).size..]
+    rows[key] = after_key(reader.row)
   }
 
   rows
@@ -46,6 +44,11 @@ pub fn format(rows: Rows) -> Text {
   }
 
   text
+}
+
+// Returns the CSV that follows a row's key, from its comma on.
+fn after_key(row: [Text]) -> Text {
+  if row.size == 1 { "" } else { joined([""] + row[1..]) }
 }
 
 // Returns one line of CSV, without its ending.
