@@ -85,6 +85,21 @@ test "nothing is sealed on top of damage" with scenarios {
   })
 }
 
+fn back_up_catalog() -> List<u8> {
+  read_file_bytes("shore/catalog") else panic("an office has a catalog")
+}
+
+test "restoring an older catalog loses no sealed edition" with scenarios {
+  with_office(() => {
+    backup = back_up_catalog()
+    seal(after)
+    write_file("shore/catalog", backup)
+    _ = ok("office shore report Kwai 1")
+    expect ok("office shore export 3") == after
+    expect ok("office shore seal calm.csv").starts_with("sealed edition 4,")
+  })
+}
+
 test "a plan takes the patch or the full copy, whichever is smaller" with scenarios {
   with_office(() => {
     expect ok("office shore plan 2") == "edition 2 needs no download\n"
