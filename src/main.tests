@@ -681,3 +681,51 @@ test "in any order of events, each ship holds a sealed edition, and can reach th
     }
   })
 }
+
+type BackupEvent = sealed | reported | backed_up | restored_catalog | restored_every_file
+
+fn back_up_office() -> Map<Text, List<u8>> {
+  paths = files_in("shore").map(name => "shore/{name}")
+  Map.of(paths, path => (path, read_file_bytes(path) else panic("{path} was listed")))
+}
+
+test "whichever backup is copied over the office, no edition is lost or numbered twice" (
+  events: List<BackupEvent>,
+) with scenarios {
+  scenarios.run(main, autostart: false, () => {
+    _ = ok("office shore init --allowance 1000")
+    var latest = 0, backup = back_up_office()
+    for event in events.first_items(20) {
+      match event {
+        :sealed => {
+          latest += 1
+          seal(long_table(latest))
+        }
+        :reported => _ = ok("office shore report Kwai {latest / 2}")
+        :backed_up => backup = back_up_office()
+        :restored_catalog => write_file("shore/catalog", backup["shore/catalog"])
+        :restored_every_file => for path, contents in backup { write_file(path, contents) }
+      }
+    }
+
+    _ = ok("office shore allow 1000")
+    expect ok("office shore status").starts_with("latest edition: {latest}\n")
+    for edition in 1..=latest {
+      expect ok("office shore export {edition}") == long_table(edition)
+      expect planned_bytes(edition) == least_bytes_on_disk(edition, latest)
+    }
+  })
+}
+
+test "whatever failed in its seal, an edition that was announced outlasts an older catalog"
+    with scenarios {
+  with_office(() => {
+    backup = back_up_catalog()
+    sealing = simulate(() => run_command("office shore seal after.csv"))
+    was_announced = sealing.exit_code == 0 or ok("office shore plan 2").contains("2 to 3")
+    scenarios.power_loss()
+    write_file("shore/catalog", backup)
+    _ = ok("office shore report Kwai 1")
+    expect ok("office shore export") == if was_announced { after } else { storm }
+  })
+}
