@@ -43,6 +43,8 @@ SPEC.md is a short brief, so these were decided here. The owner may want them ot
 - The office's next change mends a damaged shortcut or full copy. A damaged sealed patch or catalog
   stops every change until it's restored from a backup. A ship whose table is damaged starts again in
   an empty folder.
+- If a restored catalog lacks later editions, the next change takes them back from their patches, and
+  other commands refuse until then. The allowance and the ships' reports are the backup's.
 - During a change, or after one that was cut off, the old shortcuts are on the disk beside the new.
   They're removed when a change finishes.
 - A power cut may bring back a temporary file or a piece of a download that had just been removed. It

@@ -5,6 +5,7 @@ import io
 import ./catalog { Catalog }
 import ./downloads
 import ./editions { Table }
+import ./latest_mark
 import ./office
 import ./office_commands
 import ./ship
@@ -16,6 +17,13 @@ claim before office.save_catalog(_, saved) {
     last office.decode_catalog returned some(was) and was.sealed.is_prefix_of(saved.sealed)
   } else {
     last io.list_names returned names and names.all(name => file_trees.is_unfinished(name))
+  }
+}
+
+// Nor does one save a catalog that lacks an edition which is marked as sealed.
+claim before office.save_catalog(_, saved) {
+  if office.decode_catalog called {
+    last latest_mark.read returned marked and marked <= saved.sealed.size
   }
 }
 
@@ -31,11 +39,11 @@ claim before ship.Ship.save(aboard) {
 
 // Each of these has claims on its callers, which no new caller can go around.
 claim never uses office.Office.write_part except [office.Office.seal, office.Office.restock]
-claim never uses Catalog.seal except [office.Office.seal]
+claim never uses Catalog.seal except [office.Office.seal, office.Office.recover_editions]
 claim never uses Catalog.keep except [office.Office.restock]
 claim never uses office.Office.remove_file except [office.Office.remove_unlisted_parts]
 claim never uses office.Office.remove_unlisted_parts except [office.change]
-claim never uses Table.patched except [ship.Ship.apply_first]
+claim never uses Table.patched except [ship.Ship.apply_first, office.Office.recover_editions]
 
 // Nothing else writes or removes a file.
 claim never uses files except [

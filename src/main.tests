@@ -100,6 +100,36 @@ test "restoring an older catalog loses no sealed edition" with scenarios {
   })
 }
 
+test "an older catalog isn't taken for the latest, or mended from a damaged patch" with scenarios {
+  with_office(() => {
+    backup = back_up_catalog()
+    seal(after)
+    write_file("shore/catalog", backup)
+    for command in ["status", "export", "plan 2"] {
+      expect run_command("office shore {command}") == refused(
+        "the catalog in shore lacks edition 3, until the office's next seal, report or allow"
+      )
+    }
+
+    intact = read_file_bytes("shore/parts/2-3.patch") else panic("it was sealed")
+    for at in 0..intact.size {
+      var altered = copy intact
+      altered[at] ^= 1
+      write_file("shore/parts/2-3.patch", altered)
+      expect run_command("office shore allow 0") == refused(`"shore/parts/2-3.patch" is damaged`)
+    }
+  })
+}
+
+test "an office with no mark of its latest edition works, and gets one" with scenarios {
+  with_office(() => {
+    remove_file("shore/latest-2")
+    expect ok("office shore export") == storm
+    _ = ok("office shore {each("plan 1", "allow 0")}")
+    expect files_in("shore").has("latest-2")
+  })
+}
+
 test "a plan takes the patch or the full copy, whichever is smaller" with scenarios {
   with_office(() => {
     expect ok("office shore plan 2") == "edition 2 needs no download\n"
@@ -560,7 +590,7 @@ test "what a failed change left behind is removed by the next" with scenarios {
     // A power cut may bring back a temporary file that was removed, which is only removed again.
     _ = simulate(except: [:power_loss], () => run_command("office shore allow 1000"))
     _ = ok("office shore allow 0")
-    expect files_in("shore") == without_shortcuts and without_shortcuts.size == 8
+    expect files_in("shore") == without_shortcuts and without_shortcuts.size == 9
   })
 }
 

@@ -1,6 +1,7 @@
 // The shore office's folder:
 //
 //   catalog              what has been published
+//   latest-N             the latest edition's number, in case an older catalog is restored
 //   parts/FROM-TO.patch  each sealed patch, shortcut and full copy
 //
 // A change writes its new parts, then replaces the catalog, and only then removes the parts that
@@ -15,6 +16,7 @@ import ./catalog { Catalog, Sealed }
 import ./checked
 import ./editions { Edition, Patch, Table, digest_of }
 import ./history { History, Span }
+import ./latest_mark
 import ./planner { Part }
 import ./plans { Plan }
 import ./rows { Rows, difference, row_after }
@@ -33,7 +35,7 @@ pub fn create(folder: Path, allowance: Size) {
   save_catalog(folder, Catalog(allowance))
 }
 
-pub fn open_to_read(folder: Path) -> Office { open(folder, is_read_only: true) }
+pub fn open_to_read(folder: Path) -> Office { open_current(folder, is_read_only: true) }
 
 // Runs `work` on the office, chooses the shortcuts again, and publishes the result. The catalog is
 // saved even if it's the same, since a run that was cut off may have left it visible but not yet on
@@ -46,6 +48,7 @@ pub fn change<T: Owned, E>(folder: Path, work: fn(edit Office) -> T fails E) -> 
 
   var office = open(folder, is_read_only: false)
   io.make_folders("{folder}/parts")
+  office.recover_editions(latest_mark.read(folder))
   listed = office.catalog.kept()
   outcome = work(edit office)
   office.restock(listed)
@@ -58,7 +61,7 @@ pub fn change<T: Owned, E>(folder: Path, work: fn(edit Office) -> T fails E) -> 
 // get it while a power cut could still free its number for other rows. So this saves the catalog
 // again. A sync isn't promised to make up for one that has failed.
 pub fn plan(folder: Path, held: Size) -> Plan {
-  office = open(folder, is_read_only: false)
+  office = open_current(folder, is_read_only: false)
   office.check_edition(held)
   save_catalog(folder, office.catalog)
   office.catalog.plan(held)
@@ -76,11 +79,56 @@ fn open(folder: Path, is_read_only: Bool) -> Office {
   Office { folder, catalog, lock }
 }
 
+// Fails if the catalog would pass off an older edition as the latest.
+fn open_current(folder: Path, is_read_only: Bool) -> Office {
+  office = open(folder, is_read_only)
+  latest = latest_mark.read(folder)
+  if office.catalog.latest() < latest {
+    fail error.other(
+      "the catalog in {folder} lacks edition {latest}, until the office's next seal, report or allow"
+    )
+  }
+
+  office
+}
+
 fn decode_catalog(file: [u8]) -> Catalog? { bytes.try_decode<Catalog>(try checked.unwrap(file)) }
 
 fn save_catalog(folder: Path, catalog: Catalog) {
   io.save("{folder}/catalog", checked.wrap(bytes.encode(catalog)))
+  latest_mark.raise(folder, catalog.latest())
 }
+
+// Lists again the editions that a restored catalog lacks. A patch beyond `latest` is from a seal
+// that was cut off, and doesn't count.
+fn Office.recover_editions(edit self, latest: Size) {
+  claim if succeeds { @catalog.latest() >= latest }
+  claim (old @catalog.sealed).is_prefix_of(@catalog.sealed)
+
+  // Each entry is that of the bytes that were read, and of the rows that they gave.
+  claim before Catalog.seal(_, digest, part) {
+    last io.read returned contents
+      and part.matches(contents)
+      and last Table.patched returned next
+      and digest == digest_of(next.rows)
+  }
+
+  if @catalog.latest() >= latest { return }
+
+  var table = @table_at(@catalog.latest())
+  for from in @catalog.latest()..latest {
+    path = @path_of(Span { from, to: from + 1 })
+    contents = io.read(path)
+
+    // Its checksum was lost with the catalog, so the digests of its two editions have to do.
+    patch = Patch.decode(contents) else fail damaged(path)
+    if patch.from != table.edition or patch.to.number != from + 1 { fail damaged(path) }
+    table = table.patched(patch) catch _ { fail damaged(path) }
+    @catalog.seal(table.edition.digest, part_of(patch, contents))
+  }
+}
+
+fn damaged(path: Path) -> error.Error { error.other("{path} is damaged") }
 
 // Makes `rows` the next edition, and returns its patch. Returns none if they're the latest
 // edition's rows, so it's safe to seal again after a run whose outcome is unknown.
@@ -232,7 +280,7 @@ pub type Source = kept(io.File) | rebuilt(List<u8>)
 // A part that has been dropped since a plan named it is made again, to the same bytes. Otherwise a
 // ship that takes days over a full copy would have to start again at each new edition.
 pub fn Office.source_of(self, part: Part) -> Source {
-  if @catalog.kept().has(part) { return :kept(io.open(@path_of(part))) }
+  if @catalog.kept().has(part) { return :kept(io.open(@path_of(part.span()))) }
 
   var contents = List<u8>()
   if part.to <= @catalog.latest() {
@@ -254,14 +302,14 @@ pub fn Source.read(self, offset: Size, count: Size) -> List<u8> {
   }
 }
 
-fn file_name(part: Part) -> Text { "{part.from}-{part.to}.patch" }
+fn file_name(span: Span) -> Text { "{span.from}-{span.to}.patch" }
 
 // Parts that lead between different editions never share a file.
-pub proof fn file_names_differ(one: Part, other: Part) {
+pub proof fn file_names_differ(one: Span, other: Span) {
   claim if file_name(one) == file_name(other) { one.from == other.from and one.to == other.to }
 }
 
-fn Office.path_of(self, part: Part) -> Path { "{@folder}/parts/{file_name(part)}" }
+fn Office.path_of(self, span: Span) -> Path { "{@folder}/parts/{file_name(span)}" }
 
 fn Office.read_patch(self, part: Part) -> Patch {
   claim if succeeds {
@@ -270,9 +318,9 @@ fn Office.read_patch(self, part: Part) -> Patch {
     }
   }
 
-  contents = io.read(@path_of(part))
-  if not part.matches(contents) { fail error.other("{@path_of(part)} is damaged") }
-  Patch.decode(contents) else fail error.other("{@path_of(part)} isn't a patch")
+  contents = io.read(@path_of(part.span()))
+  if not part.matches(contents) { fail damaged(@path_of(part.span())) }
+  Patch.decode(contents) else fail error.other("{@path_of(part.span())} isn't a patch")
 }
 
 // A part that was `listed` before this change is on the disk already, unless it has been damaged.
@@ -284,16 +332,16 @@ fn Office.write_part(self, patch: Patch, listed: [Part] = []) -> Part {
   // It writes no file but that part's, and nothing but the patch's bytes.
   claim before io.save(path, contents, _) {
     contents == patch.encode()
-      and last Office.path_of(_, part) returned named
+      and last Office.path_of(_, span) returned named
       and named == path
-      and part.from == patch.from.number
-      and part.to == patch.to.number
+      and span.from == patch.from.number
+      and span.to == patch.to.number
   }
 
   // The entry has the size and the checksum of the patch's bytes, and its file holds them.
   claim if succeeds {
     contents = patch.encode()
-    path = @path_of(result)
+    path = @path_of(result.span())
     result.size == contents.size
       and result.checksum == sha256.sha256(contents)
       and (io.save(path, contents, true) returned _
@@ -302,30 +350,36 @@ fn Office.write_part(self, patch: Patch, listed: [Part] = []) -> Part {
   }
 
   contents = patch.encode()
-  part = Part {
+  part = part_of(patch, contents)
+  if not (listed.has(part) and @file_holds(part, contents)) {
+    io.save(@path_of(part.span()), contents)
+  }
+
+  part
+}
+
+fn part_of(patch: Patch, contents: [u8]) -> Part {
+  Part {
     from: patch.from.number,
     to: patch.to.number,
     size: contents.size,
     checksum: sha256.sha256(contents),
   }
-
-  if not (listed.has(part) and @file_holds(part, contents)) { io.save(@path_of(part), contents) }
-  part
 }
 
 spec fn was_written(part: Part) -> Bool { Office.write_part returned part }
 
 fn Office.file_holds(self, part: Part, contents: [u8]) -> Bool {
-  saved = io.read(@path_of(part)) catch io.Error { reason: :missing, .. } { return false }
+  saved = io.read(@path_of(part.span())) catch io.Error { reason: :missing, .. } { return false }
   saved == contents
 }
 
 fn Office.remove_unlisted_parts(self) {
   claim before Office.remove_file(_, name) {
-    every part in @catalog.kept() { name != file_name(part) }
+    every part in @catalog.kept() { name != file_name(part.span()) }
   }
 
-  listed = Set.of(@catalog.kept().map(part => file_name(part)))
+  listed = Set.of(@catalog.kept().map(part => file_name(part.span())))
   for name in io.list_names("{@folder}/parts") {
     if name.ends_with(".patch") and not listed.has(name) { @remove_file(name) }
   }

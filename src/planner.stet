@@ -2,6 +2,7 @@
 import bytes { Bytes }
 import sha256
 import ./editions { Digest }
+import ./history { Span }
 
 part proofs/planner
 
@@ -16,6 +17,8 @@ pub Part is Shown {
     if @to == @from + 1 { "patch {@from} to {@to}" } else { "shortcut {@from} to {@to}" }
   }
 }
+
+pub fn Part.span(self) -> Span { Span { from: @from, to: @to } }
 
 pub fn Part.matches(self, contents: [u8]) -> Bool {
   contents.size == @size and sha256.sha256(contents) == @checksum
