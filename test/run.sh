@@ -53,3 +53,11 @@ code=0
 ship accept plan 2> err || code=$?
 [ "$code" = 1 ]
 expect_text err 'the plan is for edition 1, but this ship holds 31'
+
+# A link doesn't get a plan into the office's folder, even if what it leads to isn't there yet.
+ln -s shore/parts/31-32.patch outbox
+code=0
+office plan 1 --out outbox 2> err || code=$?
+expect_text err "a plan can't be saved in the office's folder"
+[ "$code" = 1 ]
+[ ! -e shore/parts/31-32.patch ]
