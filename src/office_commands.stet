@@ -1,6 +1,7 @@
 // The commands of the shore office. Each returns what it has to print.
 import cli
 import error
+import file_details
 import io
 import ./catalog { Catalog }
 import ./office
@@ -79,7 +80,8 @@ fn plan(folder: Path, held: Size, out: Path?) -> Text {
 }
 
 fn save_plan(folder: Path, made: Plan, path: Path) {
-  if io.is_within(path, folder) {
+  // A save follows a link to a missing file, and `is_within` alone doesn't.
+  if io.is_within(file_details.resolve_link(path), folder) {
     fail error.other("a plan can't be saved in the office's folder")
   }
 
