@@ -29,6 +29,21 @@ test "on a fortnight's history, an estimate saves at least 99% of what the best 
   expect 100 * (without - choice.download) >= 99 * (without - best.choice.download)
 }
 
+test "shortcuts that beat the full copy only together are kept" {
+  // The patches from 0 and from 3 are storms, each undone by the next. The shortcuts from 0 to 3
+  // and from 3 to 5 would save most for their size, but take one byte too many.
+  sizes: List<List<Size>> = [
+    [900, 10, 15, 900, 100],
+    [900, 900, 900, 900],
+    [100, 900, 100],
+    [900, 10],
+    [900],
+  ]
+
+  demand = Demand { sizes, ships: [1, 0, 0, 0, 0], full_copy: 400, allowance: 24 }
+  expect estimate(demand).shortcuts == [Span { from: 0, to: 2 }, Span { from: 3, to: 5 }]
+}
+
 test "with room for them all, each ship gets one shortcut to the latest edition" {
   demand = seafaring_demand(u64(each(0..3)), 100, 1_000_000)
   var direct = 0
