@@ -1,4 +1,4 @@
-import ./model { check_choice, random_demand, seafaring_demand }
+import ./model { check_choice, least_for_lone_ship, random_demand, seafaring_demand }
 import ./search { search }
 
 type SomeEditions = Int where 0 <= it <= 12
@@ -27,6 +27,26 @@ test "on a fortnight's history, an estimate saves at least 99% of what the best 
 
   without = demand.choice([]).download
   expect 100 * (without - choice.download) >= 99 * (without - best.choice.download)
+}
+
+test "a lone ship, months behind, seldom downloads a tenth more than it has to" {
+  var far_off = 0
+  for editions in [Size(60), 120] {
+    for seed in 0..40 {
+      var demand = seafaring_demand(u64(seed), editions, 0)
+      demand.ships = [1] + List.filled(editions - 1, Size(0))
+
+      // There's never quite room for one shortcut all the way.
+      for percent in [50, 60, 70, 80, 90, 99] {
+        demand.allowance = demand.size(0, editions) * percent / 100
+        (download, least) = (estimate(demand).download, least_for_lone_ship(demand))
+        expect least <= download <= least + least / 2
+        if download > least + least / 10 { far_off += 1 }
+      }
+    }
+  }
+
+  expect far_off <= 4  // That's under 1% of the 480.
 }
 
 test "shortcuts that beat the full copy only together are kept" {

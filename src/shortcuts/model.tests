@@ -50,6 +50,26 @@ pub fn least_download(demand: Demand) -> Int {
   sets.map(set => fleet_download(demand, set)).min() else panic("the empty set fits")
 }
 
+// The same for one ship at the oldest edition, which can be worked out for a long history too.
+pub fn least_for_lone_ship(demand: Demand) -> Int {
+  latest = demand.sizes.size
+
+  // `least[edition][room]` is the fewest bytes on from there, if its shortcuts may take `room`.
+  var least = List.filled(latest, List.filled(demand.allowance + 1, Int(demand.full_copy)))
+  least.push(List.filled(demand.allowance + 1, 0))
+  for from in reverse 0..latest {
+    for to in from + 1..=latest {
+      size = size_of(demand, Span { from, to })
+      storage = if to == from + 1 { 0 } else { size }
+      for room in storage..=demand.allowance {
+        least[from][room] = min(least[from][room], size + least[to][room - storage])
+      }
+    }
+  }
+
+  least[0][demand.allowance]
+}
+
 pub fn check_choice(demand: Demand, choice: Choice) {
   expect choice.stored == storage_of(demand, choice.shortcuts)
   expect choice.stored <= demand.allowance
