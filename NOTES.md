@@ -5,6 +5,8 @@ SPEC.md is a short brief, so these were decided here. The owner may want them ot
 
 - **Must the shortcuts be the very best, however long that takes?** The search for them is bounded, so
   on a long history with a tight allowance they may fall short, and `status` says when that's possible.
+  The worst seen is a lone ship that downloads 44% more than it has to, and a larger allowance can give
+  a slightly worse choice. A search with no bound could hold up a seal indefinitely.
 - **What does the allowance cover?** Only shortcuts. Every sealed patch and a full copy of the latest
   edition are always kept, so that any ship can catch up even with an allowance of 0. Older full copies
   aren't kept, since one of those and its patches are never smaller than the latest.

@@ -69,7 +69,7 @@ Otherwise it says "the best choice found", and a better one may exist.
 
 Those commands hold the whole history in memory. On our machine they took 0.1 s for 20,000 rows, a
 year of editions and 50 ships, and 3 s and 750 MB for a million rows. The choice takes time and memory
-by the square of the longest absence (16 s for ten years and 200 ships), so retire ships that are gone.
+by the square of the longest absence (26 s for ten years and 200 ships), so retire ships that are gone.
 
 ## What's proved
 
@@ -115,8 +115,9 @@ don't cover a crash, or another program that changes the folder.
 - **The choice of shortcuts.** On histories of up to six editions it's compared with every set that
   fits, on made-up sizes and on real patches and fleets. The predicted sizes are compared with real
   patches. The estimate that a long search falls back on saves at least 99% as much as the best choice
-  on 40 generated fortnights. It has no such guarantee on others. That choosing never panics is only
-  tested too.
+  on 40 generated fortnights. For a lone ship that's months behind, with a tight allowance, it's within
+  10% of the least download in 476 of 480 cases, and 44% over at worst. It has no guarantee on others.
+  That choosing never panics is only tested too.
 - **Crashes and resuming.** Both sides are tested against kills, power cuts and a failing disk at each
   file operation, and with two commands at once.
 - Reading and writing CSV, the commands, tidying up, and whole voyages, on generated events and on

@@ -8,10 +8,24 @@ const lowest_price = 1e-6
 const highest_price = 1e12
 const price_rounds = 16
 
+// A ship that would take the full copy gains nothing from shortcuts until it has enough of them, so
+// they may never be picked. So this also plans as if the full copy were too large to be of use.
+pub fn estimate(demand: Demand) -> Choice {
+  claim demand.fits(result)
+
+  choice = by_price(demand)
+  every_patch = demand.sizes.sum(from_here => from_here[0])
+  if every_patch < demand.full_copy { return choice }
+
+  without_copy = by_price(Demand { ..demand, full_copy: every_patch + 1 })
+  rival = topped_up(demand, demand.choice(without_copy.shortcuts))
+  if rival.download < choice.download { rival } else { choice }
+}
+
 // Looks for the price of storage at which the shortcuts that pay their way just fit. They seldom
 // fill the allowance exactly, so it tops up each choice that fits, and the nearest one that doesn't
 // once that has been trimmed.
-pub fn estimate(demand: Demand) -> Choice {
+fn by_price(demand: Demand) -> Choice {
   claim demand.fits(result)
 
   var low = lowest_price, high = highest_price
