@@ -107,6 +107,8 @@ pub fn Catalog.keep(edit self, full_copy: Part, chosen: [Part], is_best_choice: 
 
 // The shortcuts have to be chosen again after this.
 pub fn Catalog.allow(edit self, allowance: Size) {
+  claim @allowance == allowance
+
   @shortcuts.clear()
   @allowance = allowance
 }
@@ -122,4 +124,11 @@ pub fn Catalog.report(edit self, ship: Str, held: Size) {
 }
 
 // Returns false if there's no such ship.
-pub fn Catalog.retire(edit self, ship: Str) -> Bool { @fleet.swap_remove(ship) is not none }
+pub fn Catalog.retire(edit self, ship: Str) -> Bool {
+  claim result == (old @fleet).has(ship) and not @fleet.has(ship)
+  claim every other: Text {
+    other == ship or @fleet.get(other) == (old @fleet).get(other)
+  }
+
+  @fleet.swap_remove(ship) is not none
+}

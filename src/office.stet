@@ -147,6 +147,13 @@ pub fn Office.seal(edit self, rows: Rows) -> Part? {
 
   claim before Catalog.seal(_, digest, patch) { digest == digest_of(rows) and was_written(patch) }
 
+  // It says that nothing has changed only if every row is as it was.
+  claim if succeeds and result is none {
+    last Office.history_to returned history
+      and was_read_from(history, @catalog.sealed)
+      and every key: Text { history.row_at(@catalog.latest(), key) == rows.get(key) }
+  }
+
   previous = @table_at(@catalog.latest())
   changes = difference(previous.rows, rows)
   if changes.is_empty() { return none }
