@@ -3,6 +3,14 @@
 ## Open questions
 SPEC.md is a short brief, so these were decided here. The owner may want them otherwise.
 
+- **How do bytes reach a ship?** The brief names no link, so `fetch` reads the office's folder, and
+  counts only the bytes that it copies to the ship's. It also reads the catalog for each step, and all
+  the sealed patches up to a part that has been dropped, as the next seal often does. So it saves bytes
+  only if it runs on the office's side of the link. To run it on the ship's side, plans would have to
+  expire, or their parts be kept beyond the allowance. Nothing is compressed or signed: the checksums
+  catch damage and mix-ups, but not a forger.
+- **Should the office check its file before a ship fetches it?** It doesn't, as every fetch would then
+  read the whole part. If that file is damaged, each download of it is wasted until it's mended.
 - **Must the shortcuts be the very best, however long that takes?** The search for them is bounded, so
   on a long history with a tight allowance they may fall short, and `status` says when that's possible.
   The worst seen is a lone ship that downloads 44% more than it has to, and a larger allowance can give
@@ -12,9 +20,8 @@ SPEC.md is a short brief, so these were decided here. The owner may want them ot
   aren't kept, since one of those and its patches are never smaller than the latest.
 - **What does "save most" mean?** The fewest bytes for the whole fleet to reach the latest edition,
   with each ship counted once, at the edition that it last reported.
-- **How do bytes reach a ship?** The brief names no link, so a ship reads the office's folder, a
-  limited number of bytes at a time if it likes. Nothing is compressed or signed: the checksums catch
-  damage and mix-ups, but not a forger.
+- **Are `Kwai` and `kwai` one ship?** Names are compared byte for byte, so they count as two until one
+  is retired.
 
 ## Rules that must always hold
 1. A shortcut gives me exactly the rows that its patches would have given me in order, and has no
@@ -29,7 +36,8 @@ SPEC.md is a short brief, so these were decided here. The owner may want them ot
 
 ## Other rules
 - A key can't be empty or repeated, and is compared byte for byte. Every row has the header's number
-  of cells. The columns may change from one edition to the next.
+  of cells, and blank lines are skipped. Two columns can't have the same name, unless it's empty. The
+  columns may change from one edition to the next.
 - The order of the rows, their quoting and their line endings aren't part of an edition. An export is
   sorted by key, and its lines end in LF.
 - Sealing the latest edition's rows again makes no new edition, and succeeds.

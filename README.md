@@ -79,7 +79,8 @@ don't cover a crash, or another program that changes the folder.
 - **Shortcuts.** Every shortcut and full copy that the office writes is composed from the sealed patches
   that its catalog lists. It gives exactly the rows that they give in order, and names no row that ends
   as it began. A sealed patch turns the latest edition into the rows that were given, and a patch's
-  bytes read back as that patch.
+  bytes read back as that patch. A seal makes no edition only if no row has changed. Getting those rows
+  from the CSV file is only tested.
 - **The right edition.** A patch is refused unless the table is the edition that it was made from, by
   both number and SHA-256 digest. A full copy replaces any edition. A ship accepts only a plan for the
   edition that it holds, and no command saves it with any table but the one it had or the one that a
@@ -97,15 +98,19 @@ don't cover a crash, or another program that changes the folder.
   tested.
 - **Sealed editions.** No command saves a catalog that alters or drops a sealed edition's entry. No
   later seal or shortcut is written over its patch's file, though the full copy of edition 1 is that
-  same file. A part's file is removed only after a catalog that doesn't list it has been saved. That
-  `plan --out` stays out of the office's folder is only tested.
-- **Downloads.** A fetch reads at most 64 KiB at a time, and saves that before it reads more. That the
-  next fetch carries on from there is only tested.
+  same file. A part's file is removed only after a catalog that doesn't list it has been saved. No
+  catalog is saved that ends before the edition which the folder marks as its latest. Keeping that mark,
+  getting the right editions back after an older catalog is restored, and keeping `plan --out` out of
+  the office's folder are only tested.
+- **Downloads.** A fetch copies a part at most 64 KiB at a time, and saves that before it copies more.
+  That the next fetch carries on from there is only tested. Neither this nor `--max-bytes` limits what
+  else it reads in the office's folder: the catalog and, to make a dropped part again, the sealed patches.
 
 ## What's checked at run time
 
 - Every catalog, plan, part and ship's table matches its checksum before it's used. That includes a
-  dropped part that the office makes again for a ship.
+  dropped part that the office makes again for a ship. A patch that a restored catalog lacks is checked
+  by the digests of its two editions instead.
 - After each step, the ship's rows have the digest of the edition that the patch names.
 - Each chosen shortcut fits by its real size. If a prediction was ever too low, the office would leave
   that shortcut out and say "the best choice found", and the seal would go ahead.
