@@ -239,6 +239,10 @@ fn Office.write_spans(self, history: History, spans: [Span], listed: [Part]) -> 
     invariant parts.size <= spans.size
       and every i, part in parts { part.from == in_order[i].from and part.to == in_order[i].to }
 
+    // These steps aren't needed, but the proof is much slower without them.
+    prove parts.size < in_order.size
+    prove patch.from.number == in_order[parts.size].from
+    prove patch.to.number == in_order[parts.size].to
     parts.push(@write_part(patch, listed))
   })
 
