@@ -33,6 +33,7 @@ SPEC.md is a short brief, so these were decided here. The owner may want them ot
 5. An edition that has been sealed never changes, and is never lost.
 6. If the link or the power fails, my ship still holds one whole edition, and carries on from where
    it stopped.
+7. However slow my download is, the office can go on working.
 
 ## Other rules
 - A key can't be empty or repeated, and is compared byte for byte. Every row has the header's number
@@ -59,4 +60,5 @@ SPEC.md is a short brief, so these were decided here. The owner may want them ot
   They're removed when a change finishes.
 - A power cut may bring back a temporary file or a piece of a download that had just been removed. It
   does no harm, and goes at the office's next change or the ship's next `accept` or `apply`.
-- Commands on the same folder take turns, except that a ship's `export` never waits.
+- Commands on the same folder take turns, except that a ship's `export` never waits, and a `fetch`
+  gives up its turn at the office before it copies a part.

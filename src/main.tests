@@ -313,10 +313,12 @@ test "a ship catches up a little at a time" with scenarios {
   })
 }
 
+// A table whose full copy comes in three pieces.
+fn large_table() -> Text { "port,note\nSuva,{"call ahead ".repeat(14_000)}\n" }
+
 test "an interrupted download repeats at most 64 KiB" with scenarios {
   with_office(() => {
-    large = "port,note\nSuva,{"call ahead ".repeat(14_000)}\n"
-    seal(large)
+    seal(large_table())
     accept_plan("aranui", 0)
 
     // The office's file ends early, as if the link had failed there.
@@ -331,7 +333,7 @@ test "an interrupted download repeats at most 64 KiB" with scenarios {
     fetched = ok("ship aranui fetch shore").words().get(1)?.to_int() else panic("it gives a count")
     expect fetched - (whole.size - arrived) <= 65_536
     _ = ok("ship aranui apply")
-    expect ok("ship aranui export") == large
+    expect ok("ship aranui export") == large_table()
   })
 }
 
@@ -480,6 +482,41 @@ test "the crew can read the table while a download is stuck" with scenarios {
     scenarios.wait(1s)
     expect ok("ship kwai export") == long_table(3)
     scenarios.set_disk_fault(:ok)
+  })
+}
+
+fn pieces_aboard(ship: Str) -> List<Text> {
+  files_in("{ship}/downloads").filter(name => name.ends_with(".piece"))
+}
+
+fn finishes(arguments: Str) -> Bool { scenarios.start_command(arguments).wait_for_exit(1m) == 0 }
+
+test "the office goes on working while a download is stuck partway through a part" with scenarios {
+  with_office(() => {
+    seal(large_table())
+    accept_plan("aranui", 0)
+
+    // The part is still kept, or a later seal has dropped it and it has to be made again.
+    is_kept = each(true, false)
+    if not is_kept { seal(calm) }
+    expect files_in("shore/parts").has("0-3.patch") == is_kept
+
+    // The download crawls until its first piece has arrived, and then hangs.
+    scenarios.set_disk_fault(:slow(10s))
+    fetching = scenarios.start_command("ship aranui fetch shore")
+    expect scenarios.becomes_true(1m, () => pieces_aboard("aranui").size == 1)
+    scenarios.set_disk_fault(:stalled("aranui"))
+
+    for command in ["seal after.csv", "report Kwai 1", "plan 1"] {
+      expect finishes("office shore {command}")
+    }
+
+    expect fetching.wait_for_exit(1h) is none and pieces_aboard("aranui").size == 1
+    scenarios.set_disk_fault(:ok)
+    expect fetching.wait_for_exit(1m) == 0
+    expect ok("ship aranui apply")
+      == "applied full copy of 3\nholds edition 3, with no steps left\n"
+    expect ok("ship aranui export") == large_table()
   })
 }
 
