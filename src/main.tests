@@ -321,15 +321,17 @@ test "an interrupted download repeats at most 64 KiB" with scenarios {
     seal(large_table())
     accept_plan("aranui", 0)
 
-    // The office's file ends early, as if the link had failed there.
+    // The ship's disk fills up, once this many bytes have arrived.
     whole = read_file_bytes("shore/parts/0-3.patch") else panic("the full copy is kept")
     arrived = each(65_537, 131_071, whole.size - 1)
-    write_file("shore/parts/0-3.patch", whole[..arrived])
-    expect run_command("ship aranui fetch shore") == refused(`"shore/parts/0-3.patch" is damaged`)
+    room = scenarios.main_host().edit_disk(disk => replace(edit disk.free_bytes, arrived))
+    interrupted = run_command("ship aranui fetch shore")
+    expect interrupted.exit_code == 1 and interrupted.stderr.ends_with(": the disk is full\n")
     scenarios.power_loss()
+    scenarios.main_host().edit_disk(disk => disk.free_bytes = room)
 
     // The rest comes from the same file, or from a copy that the office has to make again.
-    if each(true, false) { write_file("shore/parts/0-3.patch", whole) } else { seal(calm) }
+    if each(true, false) { seal(calm) }
     fetched = ok("ship aranui fetch shore").words().get(1)?.to_int() else panic("it gives a count")
     expect fetched - (whole.size - arrived) <= 65_536
     _ = ok("ship aranui apply")
