@@ -33,6 +33,10 @@ fn files_in(folder: Str) -> List<Text> {
   paths.filter_map(path => path.strip_prefix("{folder}/").map(name => "{name}")).sorted()
 }
 
+fn pieces_aboard(ship: Str) -> List<Text> {
+  files_in("{ship}/downloads").filter(name => name.ends_with(".piece"))
+}
+
 // Starts with an office that has sealed `calm` and then `storm`.
 fn with_office(scene: fn()) {
   files = [("calm.csv", calm.bytes), ("storm.csv", storm.bytes), ("after.csv", after.bytes)]
@@ -417,10 +421,11 @@ test "a ship notices damage, and folders that aren't what it was told" with scen
     damage("plan")
     expect run_command("ship kwai accept plan") == refused(`"plan" isn't a plan, or is damaged`)
 
-    damage("shore/parts/3-4.patch")
+    _ = ok("ship kwai fetch shore --max-bytes 50")
+    damage("kwai/downloads/{pieces_aboard("kwai")[0]}")
     expect run_command("ship kwai fetch shore")
       == refused("the download of patch 3 to 4 was damaged, so fetch it again")
-    damage("shore/parts/3-4.patch")  // This flips the bit back.
+    expect pieces_aboard("kwai") == []
     finish_plan("kwai")
     expect ok("ship kwai export") == long_table(5)
 
@@ -485,10 +490,6 @@ test "the crew can read the table while a download is stuck" with scenarios {
     expect ok("ship kwai export") == long_table(3)
     scenarios.set_disk_fault(:ok)
   })
-}
-
-fn pieces_aboard(ship: Str) -> List<Text> {
-  files_in("{ship}/downloads").filter(name => name.ends_with(".piece"))
 }
 
 fn finishes(arguments: Str) -> Bool { scenarios.start_command(arguments).wait_for_exit(1m) == 0 }
@@ -796,5 +797,64 @@ test "whatever failed in its seal, an edition that was announced outlasts an old
     write_file("shore/catalog", backup)
     _ = ok("office shore report Kwai 1")
     expect ok("office shore export") == if was_announced { after } else { storm }
+  })
+}
+
+test "a ship doesn't pay for the office's damaged file" with scenarios {
+  scenarios.run(main, autostart: false, () => {
+    _ = ok("office shore init --allowance 100000")
+    for csv in [calm, after] { seal(csv) }
+    for ship in Vessel.all { accept_plan(ship.name, 0) }
+
+    write_file("shore/parts/0-2.patch", "x".repeat(170))
+    expect ok("ship kwai fetch shore")
+      == "fetched 170 bytes\n"
+        + "holds edition 0, with 1 step left to edition 2 and 170 of 170 bytes fetched\n"
+    _ = ok("ship kwai apply")
+    expect ok("ship kwai export") == after
+
+    write_file("shore/parts/1-2.patch", "x".repeat(106))
+    expect run_command("ship aranui fetch shore --max-bytes 50")
+      == refused(`"shore/parts/1-2.patch" is damaged`)
+    expect pieces_aboard("aranui") == []
+  })
+}
+
+test "damage in a later piece costs a resumed download nothing" with scenarios {
+  with_office(() => {
+    seal(large_table())
+    accept_plan("aranui", 0)
+    whole = read_file_bytes("shore/parts/0-3.patch") else panic("the full copy is kept")
+    damage("shore/parts/0-3.patch")
+    _ = ok("ship aranui fetch shore --max-bytes 100000")
+    expect ok("ship aranui fetch shore").starts_with("fetched {whole.size - 100_000} bytes\n")
+    _ = ok("ship aranui apply")
+    expect ok("ship aranui export") == large_table()
+  })
+}
+
+test "a ship keeps what it has while a sealed patch is damaged, and then carries on"
+    with scenarios {
+  with_ship(() => {
+    _ = ok("ship kwai fetch shore --max-bytes 110")
+    damage("shore/parts/4-5.patch")
+    expect run_command("ship kwai fetch shore") == refused(`"shore/parts/4-5.patch" is damaged`)
+    expect ok("ship kwai status").ends_with(" 110 of 210 bytes fetched\n")
+
+    damage("shore/parts/4-5.patch")  // This flips the bit back.
+    expect ok("ship kwai fetch shore").starts_with("fetched 100 bytes\n")
+    _ = ok("ship kwai apply")
+    expect ok("ship kwai export") == long_table(5)
+  })
+}
+
+test "the full copy of edition 1 is a sealed patch, so it can't be made again" with scenarios {
+  scenarios.run(main, autostart: false, () => {
+    _ = ok("office shore init --allowance 1000")
+    seal(calm)
+    accept_plan("kwai", 0)
+    if each(true, false) { seal(storm) }
+    damage("shore/parts/0-1.patch")
+    expect run_command("ship kwai fetch shore") == refused(`"shore/parts/0-1.patch" is damaged`)
   })
 }
