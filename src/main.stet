@@ -8,6 +8,7 @@ import ./editions { Table }
 import ./latest_mark
 import ./office
 import ./office_commands
+import ./planner { Part }
 import ./ship
 import ./ship_commands
 
@@ -34,6 +35,13 @@ claim before ship.Ship.save(aboard) {
   } else {
     (last ship.load returned some(state) and identical(aboard.state.held, state.held))
       or (last ship.load returned none and aboard.state.held.edition.number == 0)
+  }
+}
+
+// Every byte that a ship downloads is in its place, in contents that were found to match the part.
+claim before downloads.Downloads.add(_, part, offset, piece) {
+  any Part.matches(checked, contents) returned true {
+    checked == part and contents.slice(offset, offset + piece.size) == piece
   }
 }
 

@@ -4,6 +4,7 @@ import server/scenarios {
   write_file,
 }
 import ./helpers { Sample }
+import ./planner { Part, total_size }
 import ./plans { Plan }
 
 const calm = "port,agent,note\nApia,Tui,berth 2\nNiue,Sione,lighters only\nSuva,Ana,call ahead\n"
@@ -856,5 +857,106 @@ test "the full copy of edition 1 is a sealed patch, so it can't be made again" w
     if each(true, false) { seal(storm) }
     damage("shore/parts/0-1.patch")
     expect run_command("ship kwai fetch shore") == refused(`"shore/parts/0-1.patch" is damaged`)
+  })
+}
+
+type Harm = altered(at: u16) | shortened(to: u16) | lengthened | removed
+
+fn harm(path: Str, how: Harm) {
+  var contents = read_file_bytes(path) else panic("{path} is missing")
+  match how {
+    :altered(at) => contents[Int(at) % contents.size] ^= 1
+    :shortened(to) => contents.truncate(Int(to) % contents.size)
+    :lengthened => contents.push(0)
+    :removed => return remove_file(path)
+  }
+
+  write_file(path, contents)
+}
+
+fn path_of(from: Int, to: Int) -> Text { "shore/parts/{from}-{to}.patch" }
+
+// Returns the harmed files that a step can't be fetched without, oldest first.
+fn files_in_the_way(step: Part, harmed: Set<Text>) -> List<Text> {
+  own = path_of(step.from, step.to)
+  if read_file_bytes(own) is not none and not harmed.has(own) { return [] }
+  if step.to == step.from + 1 { return [own] }
+  List.filled_by(step.to, from => path_of(from, from + 1)).filter(path => harmed.has(path))
+}
+
+fn bytes_aboard(ship: Str) -> Int {
+  pieces_aboard(ship).sum(name => read_file_bytes("{ship}/downloads/{name}")?.size else 0)
+}
+
+// The allowance that gives each kind of plan from edition 3.
+table Route           | allowance: Int {
+  full_copy           | 0
+  patch_then_shortcut | 105
+  shortcut            | 1000
+}
+
+test "whichever of the office's parts are damaged, a ship gets no bad byte and loses no good one" (
+  route: Route,
+  is_dropped: Bool,
+  earlier_bytes: u8,
+  max_bytes: u8?,
+  harm_to_last_step: Harm?,
+  other_harms: List<(u8, Harm)>,
+) with scenarios {
+  with_fleet(() => {
+    _ = ok("office shore allow {route.allowance}")
+    accept_plan("kwai", 3)
+    plan = Plan.decode(read_file_bytes("plan") else []) else panic("the plan was saved")
+    if is_dropped { seal(calm) }
+    _ = ok("ship kwai fetch shore --max-bytes {earlier_bytes}")
+    had = bytes_aboard("kwai")
+
+    // A twin of the ship fetches while the office is still healthy.
+    for name in files_in("kwai") {
+      write_file("twin/{name}", read_file_bytes("kwai/{name}") else [])
+    }
+
+    limit = if max_bytes is some(count) { "--max-bytes {count}" } else { "" }
+    healthy = run_command("ship twin fetch shore {limit}")
+
+    backup = back_up_office()
+    paths = backup.keys().filter(path => path.ends_with(".patch"))
+    var harms =
+      Map.of(other_harms.first_items(3), ((at, how)) => (paths[Int(at) % paths.size], how))
+    final = plan.steps[plan.steps.size - 1]
+    if harm_to_last_step is some(how) and not is_dropped {
+      harms[path_of(final.from, final.to)] = how
+    }
+
+    for path, how in harms { harm(path, how) }
+
+    // The fetch stops at the first step that the twin got bytes of, and that has a file in its way.
+    var in_the_way = List<Text>(), reached = had, end = 0
+    for step in plan.steps {
+      end += step.size
+      goal = min(end, bytes_aboard("twin"))
+      if goal <= reached { continue }
+      in_the_way = files_in_the_way(step, Set.of(harms.keys()))
+      if not in_the_way.is_empty() { break }
+      reached = goal
+    }
+
+    damaged = back_up_office()
+    outcome = run_command("ship kwai fetch shore {limit}")
+    expect back_up_office() == damaged
+    expect bytes_aboard("kwai") == reached
+    if in_the_way.first() is some(path) {
+      problem = if harms[path] is :removed { ": no such file or folder" } else { " is damaged" }
+      expect outcome == refused("\"{path}\"{problem}")
+    } else {
+      expect outcome == healthy and outcome.exit_code == 0
+    }
+
+    // Had a byte been bad, the part would now be thrown away.
+    for path, contents in backup { write_file(path, contents) }
+    lacking = total_size(plan.steps) - reached
+    expect ok("ship kwai fetch shore").starts_with("fetched {lacking} bytes\n")
+    _ = ok("ship kwai apply")
+    expect ok("ship kwai export") == long_table(5)
   })
 }
