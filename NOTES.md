@@ -9,8 +9,6 @@ SPEC.md is a short brief, so these were decided here. The owner may want them ot
   only if it runs on the office's side of the link. To run it on the ship's side, plans would have to
   expire, or their parts be kept beyond the allowance. Nothing is compressed or signed: the checksums
   catch damage and mix-ups, but not a forger.
-- **Should the office check its file before a ship fetches it?** It doesn't, as every fetch would then
-  read the whole part. If that file is damaged, each download of it is wasted until it's mended.
 - **Must the shortcuts be the very best, however long that takes?** The search for them is bounded, so
   on a long history with a tight allowance they may fall short, and `status` says when that's possible.
   The worst seen is a lone ship that downloads 44% more than it has to, and a larger allowance can give
@@ -34,6 +32,9 @@ SPEC.md is a short brief, so these were decided here. The owner may want them ot
 6. If the link or the power fails, my ship still holds one whole edition, and carries on from where
    it stopped.
 7. However slow my download is, the office can go on working.
+8. Damage that's in the office's folder when my fetch starts never makes my ship download a bad byte,
+   or lose a good one.
+9. An interrupted download carries on, and repeats at most 64 KiB.
 
 ## Other rules
 - A key can't be empty or repeated, and is compared byte for byte. Every row has the header's number
@@ -49,8 +50,12 @@ SPEC.md is a short brief, so these were decided here. The owner may want them ot
 - A plan never expires. If the office has dropped one of its parts, it makes that again for the ship.
 - A new plan keeps whatever has been downloaded of its own parts, and the rest is removed.
 - `apply` stops without an error at the first step that hasn't all arrived.
-- A download that turns out to be damaged is thrown away, and the command fails. An interrupted one
-  repeats at most 64 KiB.
+- If a shortcut's or a full copy's file is damaged, missing or unreadable, `fetch` makes the part again
+  from the sealed patches, with the same output. It changes nothing in the office's folder.
+- If a sealed patch that `fetch` needs is damaged or missing, it fails and names that file. Edition 1's
+  full copy is a sealed patch. The ship keeps what it has, and carries on once the file is restored.
+  Damage to a file that the fetch doesn't need doesn't stop it.
+- A download that was damaged aboard is thrown away, and the command fails.
 - The office's next change mends a damaged shortcut or full copy. A damaged sealed patch or catalog
   stops every change until it's restored from a backup. A ship whose table is damaged starts again in
   an empty folder.
@@ -61,4 +66,4 @@ SPEC.md is a short brief, so these were decided here. The owner may want them ot
 - A power cut may bring back a temporary file or a piece of a download that had just been removed. It
   does no harm, and goes at the office's next change or the ship's next `accept` or `apply`.
 - Commands on the same folder take turns, except that a ship's `export` never waits, and a `fetch`
-  gives up its turn at the office before it copies a part.
+  gives up its turn at the office before it reads a part.

@@ -102,14 +102,16 @@ don't cover a crash, or another program that changes the folder.
   catalog is saved that ends before the edition which the folder marks as its latest. Keeping that mark,
   getting the right editions back after an older catalog is restored, and keeping `plan --out` out of
   the office's folder are only tested.
-- **Downloads.** A fetch copies a part at most 64 KiB at a time, and saves that before it copies more.
-  That the next fetch carries on from there is only tested. Neither this nor `--max-bytes` limits what
-  else it reads in the office's folder: the catalog and, to make a dropped part again, the sealed patches.
+- **Downloads.** A ship saves no byte of a part unless the whole part has been checked against the
+  plan's size and checksum, and the byte is in its place. That check is made on every fetch. A fetch
+  saves at most 64 KiB at a time, and stops if a save fails. It writes and removes nothing but the
+  pieces of its downloads. That it counts its bytes rightly, and that the next fetch carries on from
+  there, is only tested.
 
 ## What's checked at run time
 
 - Every catalog, plan, part and ship's table matches its checksum before it's used. That includes a
-  dropped part that the office makes again for a ship. A patch that a restored catalog lacks is checked
+  dropped or damaged part that's made again for a ship. A patch that a restored catalog lacks is checked
   by the digests of its two editions instead.
 - After each step, the ship's rows have the digest of the edition that the patch names.
 - Each chosen shortcut fits by its real size. If a prediction was ever too low, the office would leave
@@ -125,6 +127,11 @@ don't cover a crash, or another program that changes the folder.
   That choosing never panics is only tested too.
 - **Crashes and resuming.** Both sides are tested against kills, power cuts and a failing disk at each
   file operation, and with two commands at once.
+- **Fetching from a damaged office.** With generated damage to any of the office's parts, a fresh,
+  resumed or limited fetch does what it does at a healthy office, or else names the sealed patch in its
+  way. The ship loses nothing, and the office's folder stays as it was.
+- **A slow download.** `seal`, `report` and `plan` each finish while a fetch is stuck partway through
+  a part, whether that part is kept or made again.
 - Reading and writing CSV, the commands, tidying up, and whole voyages, on generated events and on
   50,000 rows.
 

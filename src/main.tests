@@ -524,6 +524,22 @@ test "the office goes on working while a download is stuck partway through a par
   })
 }
 
+test "the office isn't held up while a fetch reads a part, or makes it again" with scenarios {
+  with_office(() => {
+    accept_plan("aranui", 0)
+    if each(true, false) { damage("shore/parts/0-2.patch") }
+    if each(true, false) { seal(after) }
+
+    // A plan needs the office to itself, but reads none of its parts.
+    scenarios.set_disk_fault(:stalled("shore/parts"))
+    fetching = scenarios.start_command("ship aranui fetch shore")
+    expect fetching.wait_for_exit(1m) is none
+    expect finishes("office shore plan 1")
+    scenarios.set_disk_fault(:ok)
+    expect fetching.wait_for_exit(1m) == 0
+  })
+}
+
 test "two of a ship's commands at once act as if one ran first" (
   first: ShipCommand,
   second: ShipCommand,
@@ -831,6 +847,15 @@ test "damage in a later piece costs a resumed download nothing" with scenarios {
     expect ok("ship aranui fetch shore").starts_with("fetched {whole.size - 100_000} bytes\n")
     _ = ok("ship aranui apply")
     expect ok("ship aranui export") == large_table()
+  })
+}
+
+test "a full copy that can't be read is made again too" with scenarios {
+  with_office(() => {
+    accept_plan("aranui", 0)
+    scenarios.main_host().edit_disk(disk => disk.denied = ["shore/parts/0-2.patch"])
+    finish_plan("aranui")
+    expect ok("ship aranui export") == storm
   })
 }
 

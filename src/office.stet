@@ -117,7 +117,7 @@ fn Office.recover_editions(edit self, latest: Size) {
 
   var table = @table_at(@catalog.latest())
   for from in @catalog.latest()..latest {
-    path = @path_of(Span { from, to: from + 1 })
+    path = path_of(@folder, Span { from, to: from + 1 })
     contents = io.read(path)
 
     // Its checksum was lost with the catalog, so the digests of its two editions have to do.
@@ -264,7 +264,7 @@ pub fn Office.table_at(self, number: Size) -> Table {
 // Whether a history is made of the patches that were read for these editions, in order.
 spec fn was_read_from(history: History, sealed: [Sealed]) -> Bool {
   history.patches.size == sealed.size and every i in 0..sealed.size {
-    any Office.read_patch(_, part) returned patch {
+    any read_patch(_, part) returned patch {
       part == sealed[i].patch
         and identical(patch.changes, history.patches[i])
         and patch.to == history.editions[i + 1]
@@ -275,42 +275,55 @@ spec fn was_read_from(history: History, sealed: [Sealed]) -> Bool {
 fn Office.history_to(self, number: Size) -> History {
   claim if succeeds { was_read_from(result, @catalog.sealed[..number]) }
 
-  var history = History()
-  for done, sealed in @catalog.sealed[..number] {
-    invariant was_read_from(history, @catalog.sealed[..done])
+  read_history(@folder, @catalog.sealed[..number])
+}
 
-    history.add(@read_patch(sealed.patch))
+fn read_history(folder: Path, editions: [Sealed]) -> History {
+  claim if succeeds { was_read_from(result, editions) }
+
+  var history = History()
+  for done, sealed in editions {
+    invariant was_read_from(history, editions[..done])
+
+    history.add(read_patch(folder, sealed.patch))
   }
 
   history
 }
 
-// A part that a ship is downloading. It outlasts the office's lock, so a slow ship holds nobody up.
-pub type Source = kept(io.File) | rebuilt(List<u8>)
+// Where a ship gets a part from. It outlasts the office's lock, so a slow ship holds nobody up. It
+// needs no lock, as a sealed patch never changes, and any other part can be made again.
+pub type Source { folder: Path, catalog: Catalog, part: Part }
+
+pub fn Office.source_of(self, part: Part) -> Source {
+  Source { folder: @folder, catalog: @catalog, part }
+}
+
+// Returns the whole part, since only the whole can be checked.
+pub fn Source.read(self) -> List<u8> {
+  claim if succeeds { @part.matches(result) }
+
+  if @catalog.sealed.any(sealed => sealed.patch == @part) { return read_part(@folder, @part) }
+  if not @catalog.kept().has(@part) { return @rebuild() }
+
+  // Whatever is wrong with a shortcut's or a full copy's file, the sealed patches can stand in.
+  read_part(@folder, @part) catch _ { @rebuild() }
+}
 
 // A part that has been dropped since a plan named it is made again, to the same bytes. Otherwise a
 // ship that takes days over a full copy would have to start again at each new edition.
-pub fn Office.source_of(self, part: Part) -> Source {
-  if @catalog.kept().has(part) { return :kept(io.open(@path_of(part.span()))) }
-
+fn Source.rebuild(self) -> List<u8> {
   var contents = List<u8>()
-  if part.to <= @catalog.latest() {
-    span = Span { from: part.from, to: part.to }
-    @history_to(part.to).compose_each([span], patch => contents = patch.encode())
+  if @part.to <= @catalog.latest() {
+    history = read_history(@folder, @catalog.sealed[..@part.to])
+    history.compose_each([@part.span()], patch => contents = patch.encode())
   }
 
-  if not part.matches(contents) {
-    fail error.other("this office doesn't have the plan's {part}")
+  if not @part.matches(contents) {
+    fail error.other("this office doesn't have the plan's {@part}")
   }
 
-  :rebuilt(contents)
-}
-
-pub fn Source.read(self, offset: Size, count: Size) -> List<u8> {
-  match self {
-    :kept(file) => file.read_exact(offset, count) else fail error.other("{file.name} is damaged")
-    :rebuilt(contents) => contents[offset..offset + count]
-  }
+  contents
 }
 
 fn file_name(span: Span) -> Text { "{span.from}-{span.to}.patch" }
@@ -320,18 +333,27 @@ pub proof fn file_names_differ(one: Span, other: Span) {
   claim if file_name(one) == file_name(other) { one.from == other.from and one.to == other.to }
 }
 
-fn Office.path_of(self, span: Span) -> Path { "{@folder}/parts/{file_name(span)}" }
+fn path_of(folder: Path, span: Span) -> Path { "{folder}/parts/{file_name(span)}" }
 
-fn Office.read_patch(self, part: Part) -> Patch {
+fn read_part(folder: Path, part: Part) -> List<u8> {
+  path = path_of(folder, part.span())
+  contents = io.read(path, max_bytes: part.size) catch io.Error { reason: :too_large, .. } {
+    fail damaged(path)
+  }
+
+  if not part.matches(contents) { fail damaged(path) }
+  contents
+}
+
+fn read_patch(folder: Path, part: Part) -> Patch {
   claim if succeeds {
     any io.read(_, _) returned contents {
       part.matches(contents) and Patch.decode(contents) is some(patch) and identical(patch, result)
     }
   }
 
-  contents = io.read(@path_of(part.span()))
-  if not part.matches(contents) { fail damaged(@path_of(part.span())) }
-  Patch.decode(contents) else fail error.other("{@path_of(part.span())} isn't a patch")
+  Patch.decode(read_part(folder, part))
+    else fail error.other("{path_of(folder, part.span())} isn't a patch")
 }
 
 // A part that was `listed` before this change is on the disk already, unless it has been damaged.
@@ -343,7 +365,7 @@ fn Office.write_part(self, patch: Patch, listed: [Part] = []) -> Part {
   // It writes no file but that part's, and nothing but the patch's bytes.
   claim before io.save(path, contents, _) {
     contents == patch.encode()
-      and last Office.path_of(_, span) returned named
+      and last path_of(_, span) returned named
       and named == path
       and span.from == patch.from.number
       and span.to == patch.to.number
@@ -352,7 +374,7 @@ fn Office.write_part(self, patch: Patch, listed: [Part] = []) -> Part {
   // The entry has the size and the checksum of the patch's bytes, and its file holds them.
   claim if succeeds {
     contents = patch.encode()
-    path = @path_of(result.span())
+    path = path_of(@folder, result.span())
     result.size == contents.size
       and result.checksum == sha256.sha256(contents)
       and (io.save(path, contents, true) returned _
@@ -363,7 +385,7 @@ fn Office.write_part(self, patch: Patch, listed: [Part] = []) -> Part {
   contents = patch.encode()
   part = part_of(patch, contents)
   if not (listed.has(part) and @file_holds(part, contents)) {
-    io.save(@path_of(part.span()), contents)
+    io.save(path_of(@folder, part.span()), contents)
   }
 
   part
@@ -381,7 +403,10 @@ fn part_of(patch: Patch, contents: [u8]) -> Part {
 spec fn was_written(part: Part) -> Bool { Office.write_part returned part }
 
 fn Office.file_holds(self, part: Part, contents: [u8]) -> Bool {
-  saved = io.read(@path_of(part.span())) catch io.Error { reason: :missing, .. } { return false }
+  saved = io.read(path_of(@folder, part.span())) catch io.Error { reason: :missing, .. } {
+    return false
+  }
+
   saved == contents
 }
 

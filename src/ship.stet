@@ -88,13 +88,12 @@ pub fn Ship.received(self, part: Part) -> Size { @downloads.received(part) }
 pub fn Ship.fetch(edit self, office_folder: Path, max_bytes: Size?) -> Int {
   claim if succeeds and max_bytes is some(limit) { result <= limit }
 
-  // An interruption loses at most 64 KiB, as no more is read until that has been saved. The number
-  // is written out, so that `piece_size` can't move it.
-  claim before office.Source.read(_, _, count) {
-    count <= 65_536
-      and Downloads.add.calls.size == office.Source.read.calls.size
-      and Downloads.add never failed
-  }
+  // An interruption loses at most 64 KiB, as no more is copied until that has been saved. The
+  // number is written out, so that `piece_size` can't move it.
+  claim before Downloads.add(_, _, _, piece) { piece.size <= 65_536 and Downloads.add never failed }
+
+  // It writes and removes nothing but the pieces of its downloads.
+  claim never uses files except [files.read, io.lock, Downloads.add, Downloads.remove_where]
 
   var fetched = 0
   for part in @state.steps {
@@ -117,8 +116,9 @@ pub fn Ship.fetch(edit self, office_folder: Path, max_bytes: Size?) -> Int {
 
 fn download(edit downloads: Downloads, office_folder: Path, part: Part, start: Size, end: Size) {
   source = office.open_to_read(office_folder).source_of(part)
+  contents = source.read()
   for offset in start..end by piece_size {
-    downloads.add(part, offset, source.read(offset, min(piece_size, end - offset)))
+    downloads.add(part, offset, contents[offset..min(offset + piece_size, end)])
   }
 }
 
