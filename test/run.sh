@@ -61,3 +61,34 @@ office plan 1 --out outbox 2> err || code=$?
 expect_text err "a plan can't be saved in the office's folder"
 [ "$code" = 1 ]
 [ ! -e shore/parts/31-32.patch ]
+
+# Flips a bit near the end of a file, far beyond the first piece.
+damage() {
+  at=$(($(wc -c < "$1") - 10))
+  byte=$(od -An -tu1 -j "$at" -N 1 "$1")
+  printf "\\$(printf %o $((byte ^ 1)))" | dd of="$1" bs=1 seek="$at" conv=notrunc 2> /dev/null
+}
+
+newcomer() { "$PROGRAM" ship aranui "$@"; }
+
+# A damaged full copy costs a new ship nothing, as it's made again from the sealed patches.
+office plan 0 --out plan
+newcomer accept plan
+size=$(($(wc -c < shore/parts/0-31.patch)))
+damage shore/parts/0-31.patch
+newcomer fetch shore --max-bytes 1000003 > out
+expect_text out 'fetched 1000003 bytes'
+
+# If one of those is damaged too, the ship has to wait for it, but keeps what it has.
+cp shore/parts/14-15.patch backup
+damage shore/parts/14-15.patch
+code=0
+newcomer fetch shore 2> err || code=$?
+[ "$code" = 1 ]
+expect_text err '"shore/parts/14-15.patch" is damaged'
+
+cp backup shore/parts/14-15.patch
+newcomer fetch shore > out
+expect_text out "fetched $((size - 1000003)) bytes"
+newcomer apply
+newcomer export | cmp - ports.csv
