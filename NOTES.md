@@ -1,25 +1,13 @@
 # Notes
 
 ## Open questions
-SPEC.md is a short brief, so these were decided here. The owner may want them otherwise.
-
-- **How do bytes reach a ship?** The brief names no link, so `fetch` reads the office's folder, and
-  counts only the bytes that it copies to the ship's. It also reads the catalog for each step, and all
-  the sealed patches up to a part that has been dropped, as the next seal often does. So it saves bytes
-  only if it runs on the office's side of the link. To run it on the ship's side, plans would have to
-  expire, or their parts be kept beyond the allowance. Nothing is compressed or signed: the checksums
-  catch damage and mix-ups, but not a forger.
-- **Must the shortcuts be the very best, however long that takes?** The search for them is bounded, so
-  on a long history with a tight allowance they may fall short, and `status` says when that's possible.
-  The worst seen is a lone ship that downloads 44% more than it has to, and a larger allowance can give
-  a slightly worse choice. A search with no bound could hold up a seal indefinitely.
-- **What does the allowance cover?** Only shortcuts. Every sealed patch and a full copy of the latest
-  edition are always kept, so that any ship can catch up even with an allowance of 0. Older full copies
-  aren't kept, since one of those and its patches are never smaller than the latest.
-- **What does "save most" mean?** The fewest bytes for the whole fleet to reach the latest edition,
-  with each ship counted once, at the edition that it last reported.
-- **Are `Kwai` and `kwai` one ship?** Names are compared byte for byte, so they count as two until one
-  is retired.
+- **Should a ship be able to fetch while the office's catalog is damaged?** It can't. `fetch` needs the
+  catalog to tell a sealed patch from a shortcut, and to check the sealed patches. So a damaged catalog,
+  or a restored one that lacks later editions, stops it even if the part's own file is sound. The ship
+  keeps what it has.
+- **Which sealed patches does making a part again need?** All of them from edition 1 to the part's end,
+  since a shortcut leaves out rows that end as they began, and only the earlier patches say how they
+  began. So a damaged patch from before a shortcut's start stops that shortcut from being made again.
 
 ## Rules that must always hold
 1. A shortcut gives me exactly the rows that its patches would have given me in order, and has no
@@ -45,9 +33,15 @@ SPEC.md is a short brief, so these were decided here. The owner may want them ot
 - Sealing the latest edition's rows again makes no new edition, and succeeds.
 - Neither `plan` nor a ship's commands tell the office what a ship holds. Only `report` does, and the
   latest report counts even if it names an older edition.
+- Ships' names are compared byte for byte, so `Kwai` and `kwai` are two ships.
+- The best shortcuts are those that leave the fewest bytes for the whole fleet to reach the latest
+  edition, with each ship counted once, at the edition that it last reported.
+- The allowance covers only shortcuts. Every sealed patch and a full copy of the latest edition are
+  always kept, even with an allowance of 0. Older full copies aren't.
 - A plan's bytes are those of its parts, and leave out the plan's own file.
 - A ship accepts only a plan that was made for the edition that it holds now.
 - A plan never expires. If the office has dropped one of its parts, it makes that again for the ship.
+- Nothing is compressed or signed: the checksums catch damage and mix-ups, but not a forger.
 - A new plan keeps whatever has been downloaded of its own parts, and the rest is removed.
 - `apply` stops without an error at the first step that hasn't all arrived.
 - If a shortcut's or a full copy's file is damaged, missing or unreadable, `fetch` makes the part again

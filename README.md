@@ -71,6 +71,23 @@ Those commands hold the whole history in memory. On our machine they took 0.1 s 
 year of editions and 50 ships, and 3 s and 750 MB for a million rows. The choice takes time and memory
 by the square of the longest absence (26 s for ten years and 200 ships), so retire ships that are gone.
 
+## What a fetch reads
+
+`fetch` is a copy between two folders, and both have to be cheap to read. The bytes that it reports, and
+that `--max-bytes` limits, are only those of the parts that it copies. It reads much more than that:
+
+- **In the ship's folder,** it reads the ship's whole table, so a 105-byte step can mean reading
+  3.5 MB. It lists the pieces that have been downloaded, and reads back every step that has all
+  arrived, in this fetch or an earlier one, to check it.
+- **In the office's folder,** for each step that it copies any of, it reads the catalog, the names in
+  the folder, and that part's whole file. It does so even to resume, or to copy one byte. If the part is
+  a shortcut or a full copy that has been dropped or damaged, it reads every sealed patch from edition 1
+  to the part's end, and makes the part again in memory. It changes nothing there, so each such fetch
+  does that anew.
+
+For a million rows, a fetch of the 55 MB full copy took under a second and 55 MB of memory, or 1.2 s and
+450 MB when it had to be made again.
+
 ## What's proved
 
 The proofs are about one run of a command. They stop at the calls that read and write files, so they
@@ -104,9 +121,9 @@ don't cover a crash, or another program that changes the folder.
   the office's folder are only tested.
 - **Downloads.** A ship saves no byte of a part unless the whole part has been checked against the
   plan's size and checksum, and the byte is in its place. That check is made on every fetch. A fetch
-  saves at most 64 KiB at a time, and stops if a save fails. It writes and removes nothing but the
-  pieces of its downloads. That it counts its bytes rightly, and that the next fetch carries on from
-  there, is only tested.
+  saves at most 64 KiB at a time, and no more once a save has failed. It writes and removes files only
+  to save or throw away those pieces. That it counts its bytes rightly, and that the next fetch carries
+  on from there, is only tested.
 
 ## What's checked at run time
 
@@ -139,4 +156,4 @@ don't cover a crash, or another program that changes the folder.
 
 `rows`, `editions`, `history`, `planner` and `shortcuts/` in src/ are the logic, and touch no files.
 `office`, `ship` and `downloads` keep the folders, and each begins with its layout. main.stet has the
-claims that cover every command. NOTES.md has the rules, and the decisions that SPEC.md left open.
+claims that cover every command. NOTES.md has the rules and the open questions.

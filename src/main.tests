@@ -187,6 +187,18 @@ test "the office knows what each ship last reported" with scenarios {
   })
 }
 
+test "names that differ only in case are two ships" with scenarios {
+  with_office(() => {
+    for report in ["Kwai 1", "kwai 2"] { _ = ok("office shore report {report}") }
+    expect ok("office shore status").ends_with("""
+      ships: 2
+        Kwai: edition 1, 128 bytes to download
+        kwai: edition 2, 0 bytes to download
+
+      """)
+  })
+}
+
 test "only a report says what a ship holds, and the latest counts even if it's older"
     with scenarios {
   with_office(() => {
