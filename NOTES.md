@@ -1,13 +1,10 @@
 # Notes
 
 ## Open questions
-- **Should a ship be able to fetch while the office's catalog is damaged?** It can't. `fetch` needs the
-  catalog to tell a sealed patch from a shortcut, and to check the sealed patches. So a damaged catalog,
-  or a restored one that lacks later editions, stops it even if the part's own file is sound. The ship
-  keeps what it has.
-- **Which sealed patches does making a part again need?** All of them from edition 1 to the part's end,
-  since a shortcut leaves out rows that end as they began, and only the earlier patches say how they
-  began. So a damaged patch from before a shortcut's start stops that shortcut from being made again.
+- **What does `receive` print when it throws away a step that was damaged aboard?** The ticket says "as
+  now", and a `fetch` then prints only its error. `receive` names the step and exits with 1 too, but still
+  prints its output, as it does for a damaged parcel. Its count includes the new bytes that went with the
+  step, and the status line doesn't. The same parcels can be received again.
 
 ## Rules that must always hold
 1. A shortcut gives me exactly the rows that its patches would have given me in order, and has no
@@ -19,10 +16,14 @@
 5. An edition that has been sealed never changes, and is never lost.
 6. If the link or the power fails, my ship still holds one whole edition, and carries on from where
    it stopped.
-7. However slow my download is, the office can go on working.
+7. However slow my download or a `send` is, the office can go on working.
 8. Damage that's in the office's folder when my fetch starts never makes my ship download a bad byte,
    or lose a good one.
 9. An interrupted download carries on, and repeats at most 64 KiB.
+10. However my parcels are lost, repeated, reordered or damaged, my ship keeps every good byte and no
+    bad one.
+11. Answering my request sends no byte that I had, and once those parcels arrive I lack nothing.
+12. If the power fails during `receive`, I keep what I had, and can run it again.
 
 ## Other rules
 - A key can't be empty or repeated, and is compared byte for byte. Every row has the header's number
@@ -31,7 +32,7 @@
 - The order of the rows, their quoting and their line endings aren't part of an edition. An export is
   sorted by key, and its lines end in LF.
 - Sealing the latest edition's rows again makes no new edition, and succeeds.
-- Neither `plan` nor a ship's commands tell the office what a ship holds. Only `report` does, and the
+- Only `report` tells the office what a ship holds, and not `plan`, a request or a ship's commands. The
   latest report counts even if it names an older edition.
 - Ships' names are compared byte for byte, so `Kwai` and `kwai` are two ships.
 - The best shortcuts are those that leave the fewest bytes for the whole fleet to reach the latest
@@ -40,16 +41,23 @@
   always kept, even with an allowance of 0. Older full copies aren't.
 - A plan's bytes are those of its parts, and leave out the plan's own file.
 - A ship accepts only a plan that was made for the edition that it holds now.
-- A plan never expires. If the office has dropped one of its parts, it makes that again for the ship.
+- A plan or a request never expires. If the office has dropped one of its parts, it makes that again.
 - Nothing is compressed or signed: the checksums catch damage and mix-ups, but not a forger.
-- A new plan keeps whatever has been downloaded of its own parts, and the rest is removed.
+- A new plan keeps whatever has arrived of its own parts, even beyond a gap, and the rest is removed.
 - `apply` stops without an error at the first step that hasn't all arrived.
-- If a shortcut's or a full copy's file is damaged, missing or unreadable, `fetch` makes the part again
-  from the sealed patches, with the same output. It changes nothing in the office's folder.
-- If a sealed patch that `fetch` needs is damaged or missing, it fails and names that file. Edition 1's
-  full copy is a sealed patch. The ship keeps what it has, and carries on once the file is restored.
-  Damage to a file that the fetch doesn't need doesn't stop it.
-- A download that was damaged aboard is thrown away, and the command fails.
+- If a shortcut's or a full copy's file is damaged, missing or unreadable, `fetch` and `send` make the
+  part again from the sealed patches, with the same output. They change nothing in the office's folder.
+- Making a part again needs every sealed patch from edition 1 to the part's end.
+- A damaged catalog, or a restored one that lacks later editions, stops `fetch` and `send`, even if the
+  part's own file is sound. It stops a `send` that has nothing to pack, too.
+- If a sealed patch that `fetch` or `send` needs is damaged or missing, it fails and names that file.
+  Edition 1's full copy is a sealed patch. The ship keeps what it has, and carries on once the file is
+  restored. Damage to a file that the command doesn't need doesn't stop it.
+- `send` makes its folder only once it has every part that it needs, and does so even for 0 parcels. If
+  it's cut off while it writes, it leaves some parcels there, so the next `send` needs another folder.
+- A download that was damaged aboard is thrown away, and the command fails. `receive` checks every step
+  that has all arrived, after it has taken its parcels. `request` and `status` check none.
+- A skipped parcel isn't kept, so it has to be received again once a plan has its part.
 - The office's next change mends a damaged shortcut or full copy. A damaged sealed patch or catalog
   stops every change until it's restored from a backup. A ship whose table is damaged starts again in
   an empty folder.
@@ -59,5 +67,5 @@
   They're removed when a change finishes.
 - A power cut may bring back a temporary file or a piece of a download that had just been removed. It
   does no harm, and goes at the office's next change or the ship's next `accept` or `apply`.
-- Commands on the same folder take turns, except that a ship's `export` never waits, and a `fetch`
-  gives up its turn at the office before it reads a part.
+- Commands on the same folder take turns, except that a ship's `export` never waits, and a `fetch` or
+  a `send` gives up its turn at the office before it reads a part.
