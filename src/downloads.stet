@@ -1,43 +1,59 @@
 // The parts that a ship has downloaded, whole or not. Each is kept in pieces, in files named
-// CHECKSUM.OFFSET.piece. A piece is saved whole or not at all, so the files themselves say how far
-// a download has come, and a new plan that has the same part can use them.
+// CHECKSUM.OFFSET.piece. A piece is saved whole or not at all, so the files themselves say which
+// bytes have arrived, and a new plan that has the same part can use them.
 import codec
 import error
 import file_changes
 import io
 import ./planner { Part }
+import ./runs { Run, gaps_between, size_of }
 
 // The most that an interrupted download has to repeat.
 pub const piece_size = 64 * 1024
 
-pub type Downloads { folder: Path, sizes: Map<Text, Size> }
+// The pieces are listed under their part's checksum, as it's written in their names.
+pub type Downloads { folder: Path, pieces: Map<Text, List<Run>> }
 
 pub fn Downloads.open(take folder: Path) -> Downloads {
   entries = io.list(folder) catch io.Error { reason: :missing, .. } { [] }
-  pieces = entries.filter(entry => entry.name.ends_with(".piece"))
-  Downloads { folder, sizes: Map.of(pieces, piece => (piece.name, piece.stat.size)) }
+  var pieces = Map<Text, List<Run>>()
+  for entry in entries {
+    (checksum, run) = parse_piece(entry.name, entry.stat.size) else continue
+    pieces.get_or_insert(checksum, []).push(run)
+  }
+
+  Downloads { folder, pieces }
 }
 
 fn piece_name(part: Part, offset: Int) -> Text { "{codec.hex(part.checksum)}.{offset}.piece" }
 
-// Returns the pieces that run on from the part's first byte, with no gap.
-fn Downloads.pieces_of(self, part: Part) -> List<Text> {
-  var names = List<Text>(), offset = 0
-  while @sizes.get(piece_name(part, offset)) is some(size) and 0 < size <= part.size - offset {
-    names.push(piece_name(part, offset))
-    offset += size
-  }
-
-  names
+// Returns none for a file that's empty, or whose name isn't one that `piece_name` gives.
+fn parse_piece(name: Str, size: Size) -> (Str, Run)? {
+  (checksum, some(digits)) = (try name.strip_suffix(".piece")).cut('.') else return none
+  start = try Size.of(try digits.parse_digits(10))
+  if size == 0 or digits != "{start}" { return none }
+  (checksum, Run { start, end: try Size.of(start + size) })
 }
 
-pub fn Downloads.received(self, part: Part) -> Size { @pieces_of(part).sum(name => @sizes[name]) }
+// The pieces can overlap, since a power cut may bring back one that was removed.
+fn Downloads.pieces_of(self, part: Part) -> List<Run> {
+  listed = @pieces.get(codec.hex(part.checksum)) else return []
+  listed.filter(piece => piece.end <= part.size)
+}
+
+pub fn Downloads.gaps(self, part: Part) -> List<Run> {
+  gaps_between(0, part.size, @pieces_of(part))
+}
+
+pub fn Downloads.received(self, part: Part) -> Size { part.size - size_of(@gaps(part)) }
 
 pub fn Downloads.add(edit self, part: Part, offset: Size, piece: [u8]) {
-  if @sizes.is_empty() { io.make_folders(@folder) }
-  name = piece_name(part, offset)
-  io.save("{@folder}/{name}", piece)
-  @sizes[name] = piece.size
+  require not piece.is_empty()
+
+  if @pieces.is_empty() { io.make_folders(@folder) }
+  io.save("{@folder}/{piece_name(part, offset)}", piece)
+  run = Run { start: offset, end: offset + piece.size }
+  @pieces.get_or_insert(codec.hex(part.checksum), []).push(run)
 }
 
 // Returns a part that has all arrived. If it's damaged, it's thrown away, to be fetched again.
@@ -45,23 +61,31 @@ pub fn Downloads.verified(edit self, part: Part) -> List<u8> {
   claim if succeeds { part.matches(result) }
 
   var contents = List<u8>()
-  for name in @pieces_of(part) { contents.append(io.read("{@folder}/{name}")) }
+  for piece in @pieces_of(part).sorted_by(piece => piece.start) {
+    if piece.end <= contents.size { continue }
+    contents.truncate(piece.start)
+    contents.append(io.read("{@folder}/{piece_name(part, piece.start)}"))
+  }
+
   if part.matches(contents) { return contents }
 
-  @remove_where(name => name.starts_with(codec.hex(part.checksum)))
+  @remove_where(checksum => checksum == codec.hex(part.checksum))
   fail error.other("the download of {part} was damaged, so fetch it again")
 }
 
 pub fn Downloads.keep_only(edit self, parts: [Part]) {
   wanted = Set.of(parts.map(part => codec.hex(part.checksum)))
-  @remove_where(name => not wanted.has(name.cut('.').0))
+  @remove_where(checksum => not wanted.has(checksum))
   _ = file_changes.remove_temps(@folder) catch io.Error { reason: :missing, .. } {}
 }
 
 // A piece that a power cut brings back is only removed again, so this doesn't wait for the disk.
 fn Downloads.remove_where(edit self, is_unwanted: fn(Str) -> Bool) {
-  for name in @sizes.keys().filter(name => is_unwanted(name)) {
-    io.remove("{@folder}/{name}", durable: false)
-    _ = @sizes.swap_remove(name)
+  @pieces.retain((checksum, _) => not is_unwanted(checksum))
+  names = io.list_names(@folder) catch io.Error { reason: :missing, .. } { [] }
+  for name in names {
+    if name.ends_with(".piece") and is_unwanted(name.cut('.').0) {
+      io.remove("{@folder}/{name}", durable: false)
+    }
   }
 }

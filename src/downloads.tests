@@ -26,13 +26,35 @@ test "a download carries on after a power cut" {
   expect downloads.verified(part) == "lighters only".bytes
 }
 
-test "a piece doesn't count after a gap, or if it's empty or too long" {
+test "a piece counts after a gap, but not if it's empty or too long" {
   part = part_of("lighters only")
   add(part, 0, "light")
   add(part, 8, " only")
-  expect reopened().received(part) == 5
-  add(part, 5, each("", "ers only, and more"))
-  expect reopened().received(part) == 5
+  expect reopened().received(part) == 10
+  io.save("downloads/{piece_name(part, 5)}", each("", "ers only, and more"))
+  expect reopened().received(part) == 10 and reopened().gaps(part) == [Run { start: 5, end: 8 }]
+
+  var downloads = reopened()
+  downloads.add(part, 5, "ers")
+  expect downloads.verified(part) == "lighters only".bytes
+}
+
+test "a file isn't a piece unless it's named as one" {
+  part = part_of("open")
+  add(part, 0, "op")
+  ending = each("02.piece", "2.piece.bak", "piece", "-2.piece", "{1 << 56}.piece")
+  io.save("downloads/{codec.hex(part.checksum)}.{ending}", "en")
+  expect reopened().received(part) == 2
+}
+
+test "the bytes of overlapping pieces count once" {
+  part = part_of("lighters only")
+  for (offset, piece) in [(10, "nly"), (0, "lighter"), (2, "gh"), (5, "ers on")] {
+    add(part, offset, piece)
+  }
+
+  var downloads = reopened()
+  expect downloads.received(part) == 13 and downloads.verified(part) == "lighters only".bytes
 }
 
 test "a damaged part is thrown away, and no other" {

@@ -330,6 +330,27 @@ test "a ship catches up a little at a time" with scenarios {
   })
 }
 
+test "a fetch copies only the bytes that are lacking, earliest first" with scenarios {
+  with_office(() => {
+    accept_plan("aranui", 0)
+    for _ in 0..4 { _ = ok("ship aranui fetch shore --max-bytes 25") }
+    for name in pieces_aboard("aranui") {
+      if name.contains(".0.") or name.contains(".50.") { remove_file("aranui/downloads/{name}") }
+    }
+
+    expect ok("ship aranui fetch shore --max-bytes 30")
+      == "fetched 30 bytes\n"
+        + "holds edition 0, with 1 step left to edition 2 and 80 of 139 bytes fetched\n"
+    expect pieces_aboard("aranui").map(name => "{name[65..]}")
+      == ["0.piece", "25.piece", "50.piece", "75.piece"]
+    expect not ok("ship aranui apply").contains("applied")
+
+    expect ok("ship aranui fetch shore").starts_with("fetched 59 bytes\n")
+    _ = ok("ship aranui apply")
+    expect ok("ship aranui export") == storm
+  })
+}
+
 // A table whose full copy comes in three pieces.
 fn large_table() -> Text { "port,note\nSuva,{"call ahead ".repeat(14_000)}\n" }
 

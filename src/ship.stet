@@ -14,6 +14,7 @@ import ./editions { Patch, Table }
 import ./office
 import ./planner { Part }
 import ./plans { Plan }
+import ./runs { size_of }
 
 pub data State { held: Table, steps: List<Part> }
 
@@ -97,12 +98,9 @@ pub fn Ship.fetch(edit self, office_folder: Path, max_bytes: Size?) -> Int {
 
   var fetched = 0
   for part in @state.steps {
-    start = @downloads.received(part)
-    lacking = part.size - start
+    lacking = size_of(@downloads.gaps(part))
     count = if max_bytes is some(limit) { min(lacking, limit - fetched) } else { lacking }
-    if count > 0 {
-      download(edit @downloads, office_folder, part, start, start + count)
-    }
+    if count > 0 { download(edit @downloads, office_folder, part, count) }
 
     fetched += count
     if count < lacking { break }
@@ -114,11 +112,18 @@ pub fn Ship.fetch(edit self, office_folder: Path, max_bytes: Size?) -> Int {
   fetched
 }
 
-fn download(edit downloads: Downloads, office_folder: Path, part: Part, start: Size, end: Size) {
+// Copies the earliest `count` bytes that the part lacks.
+fn download(edit downloads: Downloads, office_folder: Path, part: Part, count: Size) {
   source = office.open_to_read(office_folder).source_of(part)
   contents = source.read()
-  for offset in start..end by piece_size {
-    downloads.add(part, offset, contents[offset..min(offset + piece_size, end)])
+  var left = count
+  for gap in downloads.gaps(part) {
+    end = min(gap.end, gap.start + left)
+    for offset in gap.start..end by piece_size {
+      downloads.add(part, offset, contents[offset..min(offset + piece_size, end)])
+    }
+
+    left -= end - gap.start
   }
 }
 
