@@ -8,6 +8,7 @@ import ./editions { Table }
 import ./latest_mark
 import ./office
 import ./office_commands
+import ./outbox
 import ./planner { Part }
 import ./ship
 import ./ship_commands
@@ -58,11 +59,13 @@ claim never uses files except [
   files.read,
   io.lock,
   io.make_folders,
+  io.sync_tree,
   file_changes.remove_temps,
   office.save_catalog,
   office.Office.write_part,
   office.Office.remove_file,
   office_commands.save_plan,
+  outbox.save,
   ship.Ship.save,
   downloads.Downloads.add,
   downloads.Downloads.remove_where,

@@ -1,10 +1,11 @@
 // The commands of the shore office. Each returns what it has to print.
 import cli
 import error
-import file_details
 import io
 import ./catalog { Catalog }
 import ./office
+import ./outbox { MaxSize }
+import ./places { leads_into }
 import ./planner { total_size }
 import ./plans { Plan }
 import ./spreadsheet
@@ -16,6 +17,7 @@ pub type Command =
   | retire(ship: ShipName)  // forget a ship
   | allow(bytes: Size)  // change the storage allowance
   | plan(edition: Size, Planning)  // find the smallest download for a ship that holds this edition
+  | send(file: cli.File, Sending)  // pack what a plan asks for into parcels
   | export(edition: Size?)  // print an edition as CSV, by default the latest
   | status  // list what's kept, and what each ship has to download
 
@@ -27,6 +29,11 @@ pub data Planning {
   out: cli.File?,  // save the plan, for the ship to accept
 }
 
+pub data Sending {
+  out: cli.File,      // write the parcels in this folder, which has to be missing or empty
+  max_size: MaxSize,  // how many bytes a parcel may take
+}
+
 pub type ShipName = Text
   where not it.is_blank() and not it.char_list().any(c => c.is_unsafe_to_print()),
     "has to be printable, and not blank"
@@ -34,6 +41,7 @@ pub type ShipName = Text
 pub Command is cli.Cli
 pub Starting is cli.Cli { allowance as "--allowance BYTES" }
 pub Planning is cli.Cli { out as "-o --out FILE" }
+pub Sending is cli.Cli { out as "-o --out DIR", max_size as "--max-size N" }
 
 pub fn run(folder: Path, command: Command) -> Text {
   match command {
@@ -55,6 +63,7 @@ pub fn run(folder: Path, command: Command) -> Text {
       "the shortcuts may take {bytes} bytes\n"
     }
     :plan(edition, planning) => plan(folder, edition, planning.out?.path())
+    :send(file, sending) => send(folder, file.path(), sending.out.path(), sending.max_size)
     :status => status(office.open_to_read(folder).catalog)
     :export(edition) => {
       shore = office.open_to_read(folder)
@@ -80,12 +89,22 @@ fn plan(folder: Path, held: Size, out: Path?) -> Text {
 }
 
 fn save_plan(folder: Path, made: Plan, path: Path) {
-  // A save follows a link to a missing file, and `is_within` alone doesn't.
-  if io.is_within(file_details.resolve_link(path), folder) {
+  if leads_into(path, folder) {
     fail error.other("a plan can't be saved in the office's folder")
   }
 
   io.save(path, made.encode())
+}
+
+fn send(folder: Path, file: Path, out: Path, max_size: MaxSize) -> Text {
+  asked = Plan.decode(io.read(file)) else fail error.other("{file} isn't a plan, or is damaged")
+  source = office.open_to_read(folder).source()
+  if leads_into(out, folder) {
+    fail error.other("parcels can't be saved in the office's folder")
+  }
+
+  count = outbox.fill(out, source, asked.steps, max_size)
+  "sent {total_size(asked.steps)} bytes in {count.with_noun("parcel", "parcels")}\n"
 }
 
 fn status(catalog: Catalog) -> Text {

@@ -114,8 +114,8 @@ pub fn Ship.fetch(edit self, office_folder: Path, max_bytes: Size?) -> Int {
 
 // Copies the earliest `count` bytes that the part lacks.
 fn download(edit downloads: Downloads, office_folder: Path, part: Part, count: Size) {
-  source = office.open_to_read(office_folder).source_of(part)
-  contents = source.read()
+  source = office.open_to_read(office_folder).source()
+  contents = source.read(part)
   var left = count
   for gap in downloads.gaps(part) {
     end = min(gap.end, gap.start + left)
