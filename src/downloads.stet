@@ -5,6 +5,7 @@ import codec
 import error
 import file_changes
 import io
+import ./parcels { Parcel }
 import ./planner { Part }
 import ./runs { Run, gaps_between, size_of }
 
@@ -55,6 +56,21 @@ pub fn Downloads.add(edit self, part: Part, offset: Size, piece: [u8]) {
   run = Run { start: offset, end: offset + piece.size }
   @pieces.get_or_insert(codec.hex(part.checksum), []).push(run)
 }
+
+// Saves those of a parcel's bytes that are lacking, and returns how many that was. It only adds
+// files, so a power cut can't take away what was there.
+pub fn Downloads.fill_from(edit self, parcel: Parcel) -> Int {
+  (part, offset) = (parcel.part, parcel.offset)
+  gaps = gaps_between(offset, offset + parcel.contents.size, @pieces_of(part))
+  for gap in gaps {
+    @add(part, gap.start, parcel.contents[gap.start - offset..gap.end - offset])
+  }
+
+  size_of(gaps)
+}
+
+// A run that was cut off may have left its last piece visible, but not yet on the disk.
+pub fn Downloads.sync(self) { io.sync(@folder) }
 
 // Returns a part that has all arrived. If it's damaged, it's thrown away, to be fetched again.
 pub fn Downloads.verified(edit self, part: Part) -> List<u8> {

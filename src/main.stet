@@ -59,6 +59,7 @@ claim never uses files except [
   files.read,
   io.lock,
   io.make_folders,
+  io.sync,
   io.sync_tree,
   file_changes.remove_temps,
   office.save_catalog,
@@ -83,10 +84,10 @@ Side is cli.Cli
 Office is cli.Cli { folder as "FOLDER", command as "COMMAND" }
 Ship is cli.Cli { folder as "FOLDER", command as "COMMAND" }
 
-fn run(side: Side) {
+fn run(side: Side, edit problems: List<LogLine>) {
   output = match side {
     :office(given) => office_commands.run(given.folder.path(), given.command)
-    :ship(given) => ship_commands.run(given.folder.path(), given.command)
+    :ship(given) => ship_commands.run(given.folder.path(), given.command, edit problems)
   }
 
   io.write_stdout(output)
@@ -94,6 +95,8 @@ fn run(side: Side) {
 
 fn main() -> u8 {
   side = cli.read<Side>("catchup") catch e { return cli.report(e) }
-  run(side) catch e { return io.report(1, "catchup: {e}") }
-  0
+  var problems = List<LogLine>()
+  run(side, edit problems) catch e { problems.push("{e}") }
+  for problem in problems { Log.line("catchup: {problem}") }
+  if problems.is_empty() { 0 } else { 1 }
 }

@@ -12,6 +12,7 @@ import ./checked
 import ./downloads { Downloads, piece_size }
 import ./editions { Patch, Table }
 import ./office
+import ./parcels { Parcel }
 import ./planner { Part }
 import ./plans { Plan }
 import ./runs { size_of }
@@ -125,6 +126,21 @@ fn download(edit downloads: Downloads, office_folder: Path, part: Part, count: S
 
     left -= end - gap.start
   }
+}
+
+// Returns how many of the parcel's bytes were new, or none if its part isn't among the steps left.
+pub fn Ship.receive(edit self, parcel: Parcel) -> Int? {
+  if @state.steps.has(parcel.part) { @downloads.fill_from(parcel) } else { none }
+}
+
+// Ends a `receive`. It checks each step that has all arrived, and goes on past a damaged one.
+pub fn Ship.check_downloads(edit self, edit problems: List<LogLine>) {
+  for step in @state.steps {
+    if @downloads.received(step) < step.size { continue }
+    _ = @downloads.verified(step) catch e { problems.push("{e}") }
+  }
+
+  @downloads.sync()
 }
 
 // Applies the steps that have arrived, and saves the ship after each. Returns those steps.

@@ -1,7 +1,9 @@
-// The commands of a ship. Each returns what it has to print.
+// The commands of a ship. Each returns what it has to print, and adds to `problems` whatever went
+// wrong without stopping it.
 import cli
 import error
 import io
+import ./parcels { Parcel }
 import ./planner { total_size }
 import ./plans { Plan }
 import ./ship { Ship }
@@ -10,9 +12,12 @@ import ./spreadsheet
 pub type Command =
   | accept(plan: cli.File)             // take up a plan from the office
   | fetch(office: cli.File, Fetching)  // download what the plan still lacks
+  | receive(parcels: Parcels)          // take in parcels from the office
   | apply(Applying)                    // apply the steps that have arrived
   | export                             // print the ship's edition as CSV
   | status                             // say which edition the ship holds, and what's left to do
+
+pub type Parcels = List<cli.File> where it.size > 0
 
 pub data Fetching {
   max_bytes: Size?,  // stop after this many bytes
@@ -24,7 +29,7 @@ pub data Applying {
 
 pub Command is cli.Cli
 
-pub fn run(folder: Path, command: Command) -> Text {
+pub fn run(folder: Path, command: Command, edit problems: List<LogLine>) -> Text {
   match command {
     :accept(plan) => accept(folder, plan.path())
     :fetch(office, fetching) => {
@@ -32,6 +37,7 @@ pub fn run(folder: Path, command: Command) -> Text {
       fetched = aboard.fetch(office.path(), fetching.max_bytes)
       "fetched {fetched} bytes\n{status(aboard)}"
     }
+    :receive(files) => receive(folder, files, edit problems)
     :apply(applying) => {
       var aboard = ship.open(folder)
       applied = aboard.apply(applying.max_steps)
@@ -47,6 +53,28 @@ fn accept(folder: Path, file: Path) -> Text {
   var aboard = ship.open_or_start(folder)
   aboard.accept(plan)
   status(aboard)
+}
+
+fn receive(folder: Path, files: [cli.File], edit problems: List<LogLine>) -> Text {
+  var aboard = ship.open(folder), received = 0, skipped = ""
+  for file in files {
+    parcel = read_parcel(file.path()) catch e {
+      problems.push("{e}")
+      continue
+    }
+
+    match aboard.receive(parcel) {
+      some(count) => received += count
+      none => skipped.add("skipped {file.text()}\n")
+    }
+  }
+
+  aboard.check_downloads(edit problems)
+  "received {received} bytes\n{skipped}{status(aboard)}"
+}
+
+fn read_parcel(file: Path) -> Parcel {
+  Parcel.decode(io.read(file)) else fail error.other("{file} isn't a parcel, or is damaged")
 }
 
 fn status(aboard: Ship) -> Text {
