@@ -68,6 +68,7 @@ claim never uses files except [
   office_commands.save_plan,
   outbox.save,
   ship.Ship.save,
+  ship_commands.save_request,
   downloads.Downloads.add,
   downloads.Downloads.remove_where,
 ]

@@ -8,6 +8,7 @@ import ./outbox { MaxSize }
 import ./places { leads_into }
 import ./planner { total_size }
 import ./plans { Plan }
+import ./requests { Request }
 import ./spreadsheet
 
 pub type Command =
@@ -17,7 +18,7 @@ pub type Command =
   | retire(ship: ShipName)  // forget a ship
   | allow(bytes: Size)  // change the storage allowance
   | plan(edition: Size, Planning)  // find the smallest download for a ship that holds this edition
-  | send(file: cli.File, Sending)  // pack what a plan asks for into parcels
+  | send(file: cli.File, Sending)  // pack what a plan or a request asks for into parcels
   | export(edition: Size?)  // print an edition as CSV, by default the latest
   | status  // list what's kept, and what each ship has to download
 
@@ -97,14 +98,20 @@ fn save_plan(folder: Path, made: Plan, path: Path) {
 }
 
 fn send(folder: Path, file: Path, out: Path, max_size: MaxSize) -> Text {
-  asked = Plan.decode(io.read(file)) else fail error.other("{file} isn't a plan, or is damaged")
+  request = read_request(file)
   source = office.open_to_read(folder).source()
   if leads_into(out, folder) {
     fail error.other("parcels can't be saved in the office's folder")
   }
 
-  count = outbox.fill(out, source, asked.steps, max_size)
-  "sent {total_size(asked.steps)} bytes in {count.with_noun("parcel", "parcels")}\n"
+  count = outbox.fill(out, source, request, max_size)
+  "sent {request.size()} bytes in {count.with_noun("parcel", "parcels")}\n"
+}
+
+fn read_request(file: Path) -> Request {
+  contents = io.read(file)
+  if Plan.decode(contents) is some(whole) { return Request.of_plan(whole) }
+  Request.decode(contents) else fail error.other("{file} isn't a plan or a request, or is damaged")
 }
 
 fn status(catalog: Catalog) -> Text {

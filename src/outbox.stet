@@ -4,25 +4,23 @@ import file_trees
 import io
 import ./office { Source }
 import ./parcels { Parcel, wrapping_size }
-import ./planner { Part }
+import ./requests { Request }
 
 pub type MaxSize = Int where it > wrapping_size, "has to be at least 129"
 
 // Returns how many parcels it wrote.
-pub fn fill(folder: Path, source: Source, steps: [Part], max_size: MaxSize) -> Int {
+pub fn fill(folder: Path, source: Source, request: Request, max_size: MaxSize) -> Int {
   // Every part is read first, so that no parcel is written if one of them can't be had.
   var wholes = List<List<u8>>()
-  for part in steps { wholes.push(source.read(part)) }
+  for step in request.wanted { wholes.push(source.read(step.part)) }
 
   _lock = start(folder)
   var count = 0
-  for at, part in steps {
-    var offset = 0
-    while offset < part.size {
-      end = offset + min(max_size - wrapping_size, part.size - offset)
+  for at, step in request.wanted {
+    for run in step.gaps.flat_map(gap => gap.split(max_size - wrapping_size)) {
+      contents = wholes[at][run.start..run.end]
       count += 1
-      save(folder, count, Parcel { part, offset, contents: wholes[at][offset..end] })
-      offset = end
+      save(folder, count, Parcel { part: step.part, offset: run.start, contents })
     }
   }
 

@@ -15,6 +15,7 @@ import ./office
 import ./parcels { Parcel }
 import ./planner { Part }
 import ./plans { Plan }
+import ./requests { Request, Wanted }
 import ./runs { size_of }
 
 pub data State { held: Table, steps: List<Part> }
@@ -141,6 +142,13 @@ pub fn Ship.check_downloads(edit self, edit problems: List<LogLine>) {
   }
 
   @downloads.sync()
+}
+
+pub fn Ship.request(self) -> Request {
+  // A byte that isn't asked for mustn't be one that a power cut could still take away.
+  @downloads.sync()
+  steps = @state.steps.map(part => Wanted { part, gaps: @downloads.gaps(part) })
+  Request { wanted: steps.filter(step => not step.gaps.is_empty()) }
 }
 
 // Applies the steps that have arrived, and saves the ship after each. Returns those steps.

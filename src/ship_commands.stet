@@ -4,18 +4,21 @@ import cli
 import error
 import io
 import ./parcels { Parcel }
+import ./places { leads_into }
 import ./planner { total_size }
 import ./plans { Plan }
+import ./requests { Request }
 import ./ship { Ship }
 import ./spreadsheet
 
 pub type Command =
-  | accept(plan: cli.File)             // take up a plan from the office
+  | accept(plan: cli.File)  // take up a plan from the office
   | fetch(office: cli.File, Fetching)  // download what the plan still lacks
-  | receive(parcels: Parcels)          // take in parcels from the office
-  | apply(Applying)                    // apply the steps that have arrived
-  | export                             // print the ship's edition as CSV
-  | status                             // say which edition the ship holds, and what's left to do
+  | receive(parcels: Parcels)  // take in parcels from the office
+  | request(Requesting)  // write down what the plan still lacks, for the office to send
+  | apply(Applying)  // apply the steps that have arrived
+  | export  // print the ship's edition as CSV
+  | status  // say which edition the ship holds, and what's left to do
 
 pub type Parcels = List<cli.File> where it.size > 0
 
@@ -23,11 +26,16 @@ pub data Fetching {
   max_bytes: Size?,  // stop after this many bytes
 }
 
+pub data Requesting {
+  out: cli.File,  // save the request here
+}
+
 pub data Applying {
   max_steps: Size?,  // stop after this many steps
 }
 
 pub Command is cli.Cli
+pub Requesting is cli.Cli { out as "-o --out FILE" }
 
 pub fn run(folder: Path, command: Command, edit problems: List<LogLine>) -> Text {
   match command {
@@ -38,6 +46,11 @@ pub fn run(folder: Path, command: Command, edit problems: List<LogLine>) -> Text
       "fetched {fetched} bytes\n{status(aboard)}"
     }
     :receive(files) => receive(folder, files, edit problems)
+    :request(requesting) => {
+      request = ship.open(folder).request()
+      save_request(folder, request, requesting.out.path())
+      "requested {request.size()} bytes\n"
+    }
     :apply(applying) => {
       var aboard = ship.open(folder)
       applied = aboard.apply(applying.max_steps)
@@ -75,6 +88,14 @@ fn receive(folder: Path, files: [cli.File], edit problems: List<LogLine>) -> Tex
 
 fn read_parcel(file: Path) -> Parcel {
   Parcel.decode(io.read(file)) else fail error.other("{file} isn't a parcel, or is damaged")
+}
+
+fn save_request(folder: Path, request: Request, path: Path) {
+  if leads_into(path, folder) {
+    fail error.other("a request can't be saved in the ship's folder")
+  }
+
+  io.save(path, request.encode())
 }
 
 fn status(aboard: Ship) -> Text {
