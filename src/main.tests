@@ -1061,6 +1061,15 @@ test "a plan may need one parcel, or none" with scenarios {
   })
 }
 
+test "a count of parcels has no commas" with scenarios {
+  with_office(() => {
+    seal(large_table())
+    size = planned_bytes(0)
+    expect ok("office shore send plan --out post --max-size 280")
+      == "sent {size} bytes in 1014 parcels\n"
+  })
+}
+
 test "send needs both options, room for a byte, and an empty folder of its own" with scenarios {
   with_ship(() => {
     for options in ["--out post", "--max-size 200", "--out post --max-size 128"] {

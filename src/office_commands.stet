@@ -105,7 +105,7 @@ fn send(folder: Path, file: Path, out: Path, max_size: MaxSize) -> Text {
   }
 
   count = outbox.fill(out, source, request, max_size)
-  "sent {request.size()} bytes in {count.with_noun("parcel", "parcels")}\n"
+  "sent {request.size()} bytes in {count} {if count == 1 { "parcel" } else { "parcels" }}\n"
 }
 
 fn read_request(file: Path) -> Request {
