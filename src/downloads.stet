@@ -7,7 +7,7 @@ import file_changes
 import io
 import ./parcels { Parcel }
 import ./planner { Part }
-import ./runs { Run, gaps_between, size_of }
+import ./runs { Run, are_apart, covers, gaps_between, size_of }
 
 // The most that an interrupted download has to repeat.
 pub const piece_size = 64 * 1024
@@ -42,14 +42,32 @@ fn Downloads.pieces_of(self, part: Part) -> List<Run> {
   listed.filter(piece => piece.end <= part.size)
 }
 
+// Whether the byte at this offset of a part has arrived.
+pub spec fn Downloads.has(self, part: Part, at: Int) -> Bool {
+  @pieces.get(codec.hex(part.checksum)) is some(listed)
+    and any piece in listed { piece.start <= at < piece.end <= part.size }
+}
+
 pub fn Downloads.gaps(self, part: Part) -> List<Run> {
+  claim every at: Int {
+    covers(result, at) == (0 <= at < part.size and not @has(part, at))
+  }
+
+  claim are_apart(result)
+
   gaps_between(0, part.size, @pieces_of(part))
 }
 
 pub fn Downloads.received(self, part: Part) -> Size { part.size - size_of(@gaps(part)) }
 
 pub fn Downloads.add(edit self, part: Part, offset: Size, piece: [u8]) {
-  require not piece.is_empty()
+  require 0 < piece.size <= part.size - offset
+  claim if succeeds { io.save(_, piece, true) returned _ }
+  claim if succeeds {
+    every at: Int {
+      @has(part, at) == ((old self).has(part, at) or offset <= at < offset + piece.size)
+    }
+  }
 
   if @pieces.is_empty() { io.make_folders(@folder) }
   io.save("{@folder}/{piece_name(part, offset)}", piece)
@@ -60,9 +78,28 @@ pub fn Downloads.add(edit self, part: Part, offset: Size, piece: [u8]) {
 // Saves those of a parcel's bytes that are lacking, and returns how many that was. It only adds
 // files, so a power cut can't take away what was there.
 pub fn Downloads.fill_from(edit self, parcel: Parcel) -> Int {
+  // It saves only bytes that were lacking, each in its place, and afterward none of them is.
+  claim before Downloads.add(_, part, offset, piece) {
+    parcel.carries(part, offset, piece)
+      and every at in offset..offset + piece.size { not (old self).has(part, at) }
+  }
+
+  claim if succeeds {
+    every at: Int {
+      @has(parcel.part, at)
+        == ((old self).has(parcel.part, at) or 0 <= at - parcel.offset < parcel.contents.size)
+    }
+  }
+
+  claim never uses files except [Downloads.add]
+
   (part, offset) = (parcel.part, parcel.offset)
   gaps = gaps_between(offset, offset + parcel.contents.size, @pieces_of(part))
-  for gap in gaps {
+  for done, gap in gaps {
+    invariant every at: Int {
+      @has(part, at) == ((old self).has(part, at) or covers(gaps[..done], at))
+    }
+
     @add(part, gap.start, parcel.contents[gap.start - offset..gap.end - offset])
   }
 

@@ -9,7 +9,7 @@ import ./latest_mark
 import ./office
 import ./office_commands
 import ./outbox
-import ./planner { Part }
+import ./parcels { Parcel }
 import ./ship
 import ./ship_commands
 
@@ -39,11 +39,11 @@ claim before ship.Ship.save(aboard) {
   }
 }
 
-// Every byte that a ship downloads is in its place, in contents that were found to match the part.
+// Every byte that a ship saves is in its place, in contents that were found to match the part, or
+// in a parcel that passed its own check.
 claim before downloads.Downloads.add(_, part, offset, piece) {
-  any Part.matches(checked, contents) returned true {
-    checked == part and contents.slice(offset, offset + piece.size) == piece
-  }
+  ship.was_checked(part, offset, piece)
+    or (last Parcel.decode returned some(parcel) and parcel.carries(part, offset, piece))
 }
 
 // Each of these has claims on its callers, which no new caller can go around.
@@ -52,6 +52,8 @@ claim never uses Catalog.seal except [office.Office.seal, office.Office.recover_
 claim never uses Catalog.keep except [office.Office.restock]
 claim never uses office.Office.remove_file except [office.Office.remove_unlisted_parts]
 claim never uses office.Office.remove_unlisted_parts except [office.change]
+claim never uses outbox.save except [outbox.fill]
+claim never uses downloads.Downloads.add except [ship.Ship.fetch, downloads.Downloads.fill_from]
 claim never uses Table.patched except [ship.Ship.apply_first, office.Office.recover_editions]
 
 // Nothing else writes or removes a file.

@@ -1,5 +1,6 @@
 // A parcel is one run of a part, in a file that's small enough to mail and can be checked alone.
 import bytes { Bytes }
+import sha256
 import ./checked
 import ./planner { Part }
 
@@ -12,6 +13,27 @@ pub data Parcel { part: Part, offset: Size, contents: List<u8> }
 
 pub Parcel is Bytes { is_saved = true }
 
-pub fn Parcel.encode(self) -> List<u8> { checked.wrap(bytes.encode(self)) }
+// Whether the parcel has `piece` at this offset of this part.
+pub spec fn Parcel.carries(self, part: Part, offset: Int, piece: [u8]) -> Bool {
+  from = offset - @offset
+  @part == part
+    and 0 <= from <= @contents.size - piece.size
+    and @contents[from..from + piece.size] == piece
+}
 
-pub fn Parcel.decode(file: [u8]) -> Parcel? { bytes.try_decode<Parcel>(try checked.unwrap(file)) }
+pub fn Parcel.encode(self) -> List<u8> {
+  claim Parcel.decode(result) == self
+
+  checked.wrap(bytes.encode(self))
+}
+
+pub fn Parcel.decode(file: [u8]) -> Parcel? {
+  // All of the file is covered by the checksum at its end.
+  claim if result is some(parcel) {
+    file.size >= 32
+      and sha256.sha256(file[..file.size - 32])[..] == file[file.size - 32..]
+      and bytes.try_decode<Parcel>(file[..file.size - 32]) == parcel
+  }
+
+  bytes.try_decode<Parcel>(try checked.unwrap(file))
+}

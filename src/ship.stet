@@ -16,7 +16,7 @@ import ./parcels { Parcel }
 import ./planner { Part }
 import ./plans { Plan }
 import ./requests { Request, Wanted }
-import ./runs { size_of }
+import ./runs { are_apart, size_of }
 
 pub data State { held: Table, steps: List<Part> }
 
@@ -95,6 +95,9 @@ pub fn Ship.fetch(edit self, office_folder: Path, max_bytes: Size?) -> Int {
   // number is written out, so that `piece_size` can't move it.
   claim before Downloads.add(_, _, _, piece) { piece.size <= 65_536 and Downloads.add never failed }
 
+  // Every byte is in its place, in contents that were found to match the part.
+  claim before Downloads.add(_, part, offset, piece) { was_checked(part, offset, piece) }
+
   // It writes and removes nothing but the pieces of its downloads.
   claim never uses files except [files.read, io.lock, Downloads.add, Downloads.remove_where]
 
@@ -114,6 +117,12 @@ pub fn Ship.fetch(edit self, office_folder: Path, max_bytes: Size?) -> Int {
   fetched
 }
 
+pub spec fn was_checked(part: Part, offset: Int, piece: [u8]) -> Bool {
+  any Part.matches(checked, contents) returned true {
+    checked == part and contents.slice(offset, offset + piece.size) == piece
+  }
+}
+
 // Copies the earliest `count` bytes that the part lacks.
 fn download(edit downloads: Downloads, office_folder: Path, part: Part, count: Size) {
   source = office.open_to_read(office_folder).source()
@@ -131,6 +140,13 @@ fn download(edit downloads: Downloads, office_folder: Path, part: Part, count: S
 
 // Returns how many of the parcel's bytes were new, or none if its part isn't among the steps left.
 pub fn Ship.receive(edit self, parcel: Parcel) -> Int? {
+  claim if succeeds { (result is none) == not @state.steps.has(parcel.part) }
+  claim if succeeds and @state.steps.has(parcel.part) {
+    every at in parcel.offset..parcel.offset + parcel.contents.size {
+      @downloads.has(parcel.part, at)
+    }
+  }
+
   if @state.steps.has(parcel.part) { @downloads.fill_from(parcel) } else { none }
 }
 
@@ -145,6 +161,18 @@ pub fn Ship.check_downloads(edit self, edit problems: List<LogLine>) {
 }
 
 pub fn Ship.request(self) -> Request {
+  // It asks for every byte that a step lacks, and for no other.
+  claim if succeeds {
+    every part: Part, at: Int {
+      result.asks_for(part, at)
+        == (@state.steps.has(part) and 0 <= at < part.size and not @downloads.has(part, at))
+    }
+  }
+
+  claim if succeeds {
+    every step in result.wanted { are_apart(step.gaps) }
+  }
+
   // A byte that isn't asked for mustn't be one that a power cut could still take away.
   @downloads.sync()
   steps = @state.steps.map(part => Wanted { part, gaps: @downloads.gaps(part) })
