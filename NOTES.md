@@ -66,6 +66,7 @@
 - During a change, or after one that was cut off, the old shortcuts are on the disk beside the new.
   They're removed when a change finishes.
 - A power cut may bring back a temporary file or a piece of a download that had just been removed. It
-  does no harm, and goes at the office's next change or the ship's next `accept` or `apply`.
+  goes at the office's next change or the ship's next `accept` or `apply`, unless the plan has that
+  piece's part. Then it counts as arrived, and if it's damaged, its step is thrown away once more.
 - Commands on the same folder take turns, except that a ship's `export` never waits, and a `fetch` or
   a `send` gives up its turn at the office before it reads a part.

@@ -44,6 +44,18 @@ The ship can fetch it a little at a time:
     catchup ship kwai export
     catchup office shore report Kwai 3
 
+A ship that can't read the office's folder gets its parts by mail, in parcels, and asks again for any
+that don't come. Here the second of three is lost:
+
+    catchup office shore plan 0 --out plan
+    catchup office shore send plan --out post --max-size 200
+    catchup ship aranui accept plan
+    catchup ship aranui receive post/3.parcel post/1.parcel
+    catchup ship aranui request --out ask
+    catchup office shore send ask --out again --max-size 200
+    catchup ship aranui receive again/*
+    catchup ship aranui apply
+
 | `catchup office FOLDER …` | |
 |-|-|
 | `init --allowance BYTES` | Starts an office in an empty folder |
@@ -51,12 +63,15 @@ The ship can fetch it a little at a time:
 | `report SHIP EDITION`, `retire SHIP` | Records which edition a ship holds, or forgets the ship |
 | `allow BYTES` | Changes the allowance |
 | `plan EDITION [--out FILE]` | Finds the smallest download from that edition to the latest |
+| `send FILE --out DIR --max-size N` | Packs a plan's parts, or a request's gaps, into parcels of at most N bytes |
 | `export [EDITION]`, `status` | Prints an edition, or what's kept and what each ship needs |
 
 | `catchup ship FOLDER …` | |
 |-|-|
 | `accept PLAN` | Takes up a plan, in place of any earlier one |
 | `fetch OFFICE [--max-bytes N]` | Downloads what the plan still lacks |
+| `receive PARCEL…` | Keeps the bytes that it lacks, from parcels in any order |
+| `request --out FILE` | Writes down the gaps, for the office to `send` |
 | `apply [--max-steps N]` | Applies the steps that have arrived |
 | `export`, `status` | Prints the ship's table, or how far it has come |
 
@@ -87,6 +102,24 @@ that `--max-bytes` limits, are only those of the parts that it copies. It reads 
 
 For a million rows, a fetch of the 55 MB full copy took under a second and 55 MB of memory, or 1.2 s and
 450 MB when it had to be made again.
+
+## Parcels
+
+`send` writes `1.parcel`, `2.parcel` and so on, in a folder that's missing or empty, and outside the
+office's. Each carries up to N − 128 bytes of one step, so N is at least 129. It gets each part as `fetch`
+does, and holds them all in memory before it writes a parcel.
+
+`receive` takes parcels under any names. They may overlap each other or what was fetched, and serve any
+plan that has their part. It prints `skipped NAME` for one whose part isn't among the steps left. It names
+a damaged or unreadable file on standard error, takes the others, and exits with 1. Like `fetch`, it reads
+the ship's whole table, and reads back every step that has all arrived.
+
+A request is saved outside the ship's folder. It takes at most 128 bytes, plus 64 for each step left and 20
+for each gap.
+
+For the 55 MB full copy in parcels of 64 KiB, `send` and `receive` each took under a second and 60 MB. In
+55,000 parcels, `send` took 2 s and `receive` 15 s. It waits for the disk after each parcel, and looks
+through all of the part's pieces for each, so its time grows faster than their number.
 
 ## What's proved
 
@@ -119,17 +152,29 @@ don't cover a crash, or another program that changes the folder.
   catalog is saved that ends before the edition which the folder marks as its latest. Keeping that mark,
   getting the right editions back after an older catalog is restored, and keeping `plan --out` out of
   the office's folder are only tested.
-- **Downloads.** A ship saves no byte of a part unless the whole part has been checked against the
+- **Downloads.** A fetch saves no byte of a part unless the whole part has been checked against the
   plan's size and checksum, and the byte is in its place. That check is made on every fetch. A fetch
   saves at most 64 KiB at a time, and no more once a save has failed. It writes and removes files only
   to save or throw away those pieces. That it counts its bytes rightly, and that the next fetch carries
   on from there, is only tested.
+- **Sending.** A `send` that succeeds has put every byte that was asked for in a parcel, and a plan asks
+  for all of each step. No parcel has any other byte, or more than N − 128. Each byte is in its place, from
+  a part that was checked whole, and no parcel is written until every part has been read. A parcel or a
+  request reads back as it was written. The parcels' order and names, that none repeats another, the sizes
+  of the files, and keeping them out of the office's folder are only tested.
+- **Receiving.** A ship saves no byte but a fetch's, or one in its place from a parcel whose checksum was
+  right. A parcel is skipped just if its part isn't among the steps left. From any other, the ship saves
+  the bytes that it lacked and no others, unless a save fails. That every file is tried, the counts, and
+  throwing away only a damaged step are only tested.
+- **Requests.** A request has every byte that the steps left lack and no other, with neighboring bytes as
+  one gap. What a ship lacks is judged by its list of pieces. Reading that list from its folder, and saving
+  the request, are only tested.
 
 ## What's checked at run time
 
-- Every catalog, plan, part and ship's table matches its checksum before it's used. That includes a
-  dropped or damaged part that's made again for a ship. A patch that a restored catalog lacks is checked
-  by the digests of its two editions instead.
+- Every catalog, plan, request, parcel, part and ship's table matches its checksum before it's used. That
+  includes a dropped or damaged part that's made again for a ship. A patch that a restored catalog lacks
+  is checked by the digests of its two editions instead.
 - After each step, the ship's rows have the digest of the edition that the patch names.
 - Each chosen shortcut fits by its real size. If a prediction was ever too low, the office would leave
   that shortcut out and say "the best choice found", and the seal would go ahead.
@@ -148,12 +193,15 @@ don't cover a crash, or another program that changes the folder.
   resumed or limited fetch does what it does at a healthy office, or else names the sealed patch in its
   way. The ship loses nothing, and the office's folder stays as it was.
 - **A slow download.** `seal`, `report` and `plan` each finish while a fetch is stuck partway through
-  a part, whether that part is kept or made again.
+  a part, whether that part is kept or made again, and while a `send` is stuck at its parcels.
+- **The mail as a whole.** With generated losses, repeats, orders and damage, between fetches and applied
+  steps, every command does what a byte-by-byte model does, and one answered request finishes the plan.
 - Reading and writing CSV, the commands, tidying up, and whole voyages, on generated events and on
   50,000 rows.
 
 ## Where things are
 
-`rows`, `editions`, `history`, `planner` and `shortcuts/` in src/ are the logic, and touch no files.
-`office`, `ship` and `downloads` keep the folders, and each begins with its layout. main.stet has the
-claims that cover every command. NOTES.md has the rules and the open questions.
+`rows`, `editions`, `history`, `planner`, `runs`, `parcels`, `requests` and `shortcuts/` in src/ are the
+logic, and touch no files. `office`, `outbox`, `ship` and `downloads` keep the folders, and each begins
+with its layout. main.stet has the claims that cover every command. NOTES.md has the rules and the open
+questions.
