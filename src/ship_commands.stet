@@ -3,6 +3,7 @@
 import cli
 import error
 import io
+import system
 import ./parcels { Parcel }
 import ./places { leads_into }
 import ./planner { total_size }
@@ -37,15 +38,15 @@ pub data Applying {
 pub Command is cli.Cli
 pub Requesting is cli.Cli { out as "-o --out FILE" }
 
-pub fn run(folder: Path, command: Command, edit problems: List<LogLine>) -> Text {
-  match command {
+pub fn run(folder: Path, command: Command, edit problems: List<LogLine>) -> List<u8> {
+  text = match command {
     :accept(plan) => accept(folder, plan.path())
     :fetch(office, fetching) => {
       var aboard = ship.open(folder)
       fetched = aboard.fetch(office.path(), fetching.max_bytes)
       "fetched {fetched} bytes\n{status(aboard)}"
     }
-    :receive(files) => receive(folder, files, edit problems)
+    :receive(files) => return receive(folder, files, edit problems)
     :request(requesting) => {
       request = ship.open(folder).request()
       save_request(folder, request, requesting.out.path())
@@ -59,6 +60,8 @@ pub fn run(folder: Path, command: Command, edit problems: List<LogLine>) -> Text
     :export => spreadsheet.format(ship.read_state(folder).held.rows)
     :status => status(ship.open(folder))
   }
+
+  text.into_bytes()
 }
 
 fn accept(folder: Path, file: Path) -> Text {
@@ -68,7 +71,8 @@ fn accept(folder: Path, file: Path) -> Text {
   status(aboard)
 }
 
-fn receive(folder: Path, files: [cli.File], edit problems: List<LogLine>) -> Text {
+// Returns bytes, since a skipped file's name needn't be UTF-8.
+fn receive(folder: Path, files: [cli.File], edit problems: List<LogLine>) -> List<u8> {
   var aboard = ship.open(folder), received = 0, skipped = ""
   for file in files {
     parcel = read_parcel(file.path()) catch e {
@@ -83,7 +87,7 @@ fn receive(folder: Path, files: [cli.File], edit problems: List<LogLine>) -> Tex
   }
 
   aboard.check_downloads(edit problems)
-  "received {received} bytes\n{skipped}{status(aboard)}"
+  concat(["received {received} bytes\n", system.raw_name_bytes(skipped), status(aboard)])
 }
 
 fn read_parcel(file: Path) -> Parcel {

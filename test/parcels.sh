@@ -65,3 +65,9 @@ expect_text out "received $lacking bytes"
 ship apply
 ship export | cmp - ports.csv
 [ -z "$(ls -A kwai/downloads)" ]
+
+# A skipped parcel is named as it was given, even if that isn't UTF-8.
+name=$(printf 'caf\351')
+cp mail/first/1.parcel "$name"
+ship receive "$name" > out
+printf 'received 0 bytes\nskipped %s\nholds edition 1, with no steps left\n' "$name" | cmp - out
