@@ -1,10 +1,13 @@
 # Notes
 
 ## Open questions
-- **What does `receive` print when it throws away a step that was damaged aboard?** The ticket says "as
-  now", and a `fetch` then prints only its error. `receive` names the step and exits with 1 too, but still
-  prints its output, as it does for a damaged parcel. Its count includes the new bytes that went with the
-  step, and the status line doesn't. The same parcels can be received again.
+- **What if a late plan's shortcut passes over the ship's edition,** as 1 to 3 does for a ship that holds 2?
+  The ticket would have it fetched and applied, but rule 2 forbids applying it, so the ship would give up
+  its plan and downloads for a step that it can't use. `accept` refuses that plan, and names the shortcut.
+- **Should a ship be able to tell another office's late plan?** It can't today, since a plan has the digest
+  of only the edition that it was made for, and a ship of only the one that it holds. So it takes that plan
+  like any other. Its own office won't give it the parts, and `apply` refuses the other's patches, but not
+  its full copy. Telling them apart would need more in the plan's file or the ship's.
 
 ## Rules that must always hold
 1. A shortcut gives me exactly the rows that its patches would have given me in order, and has no
@@ -24,6 +27,8 @@
     bad one.
 11. Answering my request sends no byte that I had, and once those parcels arrive I lack nothing.
 12. If the power fails during `receive`, I keep what I had, and can run it again.
+13. A late plan never takes my ship back to an older edition, or makes it download a step that it skipped.
+14. If the plan that I'm following comes again, accepting it loses nothing that has arrived.
 
 ## Other rules
 - A key can't be empty or repeated, and is compared byte for byte. Every row has the header's number
@@ -40,7 +45,10 @@
 - The allowance covers only shortcuts. Every sealed patch and a full copy of the latest edition are
   always kept, even with an allowance of 0. Older full copies aren't.
 - A plan's bytes are those of its parts, and leave out the plan's own file.
-- A ship accepts only a plan that was made for the edition that it holds now.
+- A plan for the ship's own edition is taken whole, even if it has no steps, or starts again from the full
+  copy of 1. While that leaves the ship behind the plan's edition, the same plan is refused as a later one.
+- A late plan that never had any steps is old mail too.
+- A refused plan changes nothing aboard, though it may leave a new ship an empty folder.
 - A plan or a request never expires. If the office has dropped one of its parts, it makes that again.
 - Nothing is compressed or signed: the checksums catch damage and mix-ups, but not a forger.
 - A new plan keeps whatever has arrived of its own parts, even beyond a gap, and the rest is removed.
@@ -57,6 +65,8 @@
   it's cut off while it writes, it leaves some parcels there, so the next `send` needs another folder.
 - A download that was damaged aboard is thrown away, and the command fails. `receive` checks every step
   that has all arrived, after it has taken its parcels. `request` and `status` check none.
+- When `receive` throws a step away, it names the step and still prints its output. Its count includes the
+  new bytes that went with the step, and the status line doesn't. The same parcels can be received again.
 - A skipped parcel isn't kept, so it has to be received again once a plan has its part.
 - The office's next change mends a damaged shortcut or full copy. A damaged sealed patch or catalog
   stops every change until it's restored from a backup. A ship whose table is damaged starts again in
@@ -68,5 +78,6 @@
 - A power cut may bring back a temporary file or a piece of a download that had just been removed. It
   goes at the office's next change or the ship's next `accept` or `apply`, unless the plan has that
   piece's part. Then it counts as arrived, and if it's damaged, its step is thrown away once more.
+  Accepting old mail removes nothing.
 - Commands on the same folder take turns, except that a ship's `export` never waits, and a `fetch` or
   a `send` gives up its turn at the office before it reads a part.
