@@ -45,9 +45,8 @@
 - The allowance covers only shortcuts. Every sealed patch and a full copy of the latest edition are
   always kept, even with an allowance of 0. Older full copies aren't.
 - A plan's bytes are those of its parts, and leave out the plan's own file.
-- A plan for the ship's own edition is taken whole, even if it has no steps, or starts again from the full
-  copy of 1. While that leaves the ship behind the plan's edition, the same plan is refused as a later one.
-- A late plan that never had any steps is old mail too.
+- A plan with no steps clears the ship's plan if it's for the ship's own edition, and is old mail if it's
+  for an earlier one.
 - A refused plan changes nothing aboard, though it may leave a new ship an empty folder.
 - A plan or a request never expires. If the office has dropped one of its parts, it makes that again.
 - Nothing is compressed or signed: the checksums catch damage and mix-ups, but not a forger.
