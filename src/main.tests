@@ -414,7 +414,7 @@ test "a ship can finish a full copy that the office has since dropped" with scen
   })
 }
 
-test "a ship refuses a plan for another edition, or from another office" with scenarios {
+test "a ship refuses a plan for a later edition, or from another office" with scenarios {
   with_ship(() => {
     _ = ok("office shore plan 4 --out later")
     expect run_command("ship kwai accept later")
@@ -429,8 +429,8 @@ test "a ship refuses a plan for another edition, or from another office" with sc
       == refused("this office doesn't have the plan's patch 3 to 4")
 
     finish_plan("kwai")
-    expect run_command("ship kwai accept plan")
-      == refused("the plan is for edition 3, but this ship holds 5")
+    expect ok("ship kwai accept plan")
+      == "skipped patch 3 to 4\nskipped patch 4 to 5\nholds edition 5, with no steps left\n"
     expect ok("ship kwai export") == long_table(5)
   })
 }
@@ -809,10 +809,12 @@ test "in any order of events, each ship holds a sealed edition, and can reach th
 
 type BackupEvent = sealed | reported | backed_up | restored_catalog | restored_every_file
 
-fn back_up_office() -> Map<Text, List<u8>> {
-  paths = files_in("shore").map(name => "shore/{name}")
+fn back_up(folder: Str) -> Map<Text, List<u8>> {
+  paths = files_in(folder).map(name => "{folder}/{name}")
   Map.of(paths, path => (path, read_file_bytes(path) else panic("{path} was listed")))
 }
+
+fn back_up_office() -> Map<Text, List<u8>> { back_up("shore") }
 
 test "whichever backup is copied over the office, no edition is lost or numbered twice" (
   events: List<BackupEvent>,
@@ -1518,5 +1520,114 @@ test "however parcels are lost, repeated, reordered or damaged, a ship does as a
     expect ok("ship kwai request --out ask") == "requested 0 bytes\n"
     _ = ok("ship kwai apply")
     expect ok("ship kwai export") == long_table(5)
+  })
+}
+
+test "a plan that comes again after it was finished is skipped" with scenarios {
+  scenarios.run(main, autostart: false, () => {
+    _ = ok("office shore init --allowance 0")
+    seal(calm)
+    accept_plan("kwai", 0)
+    finish_plan("kwai")
+    expect ok("ship kwai accept plan")
+      == "skipped full copy of 1\nholds edition 1, with no steps left\n"
+    expect ok("ship kwai request --out ask") == "requested 0 bytes\n"
+  })
+}
+
+// Starts with the ship of `with_ship` once it holds edition 4, and has 45 bytes of patch 4 to 5.
+fn with_ship_under_way(scene: fn()) {
+  with_ship(() => {
+    _ = ok("ship kwai fetch shore --max-bytes 150")
+    _ = ok("ship kwai apply")
+    scene()
+  })
+}
+
+const status_under_way =
+  "holds edition 4, with 1 step left to edition 5 and 45 of 105 bytes fetched\n"
+
+test "a late plan's other steps become the plan, and keep what has arrived" with scenarios {
+  with_ship_under_way(() => {
+    expect ok("ship kwai accept plan") == "skipped patch 3 to 4\n{status_under_way}"
+
+    seal(long_table(6))
+    _ = ok("office shore plan 3 --out late")
+    expect ok("ship kwai accept late")
+      == "skipped patch 3 to 4\n"
+        + "holds edition 4, with 2 steps left to edition 6 and 45 of 210 bytes fetched\n"
+    expect ok("ship kwai request --out ask") == "requested 165 bytes\n"
+    expect ok("ship kwai fetch shore --max-bytes 65").starts_with("fetched 65 bytes\n")
+    send("late", "post", 999)
+    expect receive_all("kwai", "post").starts_with("received 100 bytes\nskipped post/1.parcel\n")
+    expect ok("ship kwai apply")
+      == "applied patch 4 to 5\napplied patch 5 to 6\nholds edition 6, with no steps left\n"
+    expect ok("ship kwai export") == long_table(6)
+  })
+}
+
+test "a late plan's full copy of a later edition replaces the ship's plan" with scenarios {
+  with_ship_under_way(() => {
+    _ = ok("office shore plan 0 --out late")
+    expect ok("ship kwai accept late")
+      .starts_with("holds edition 4, with 1 step left to edition 5 and 0 of")
+    expect pieces_aboard("kwai") == []
+    _ = ok("ship kwai fetch shore")
+    expect ok("ship kwai apply") == "applied full copy of 5\nholds edition 5, with no steps left\n"
+    expect ok("ship kwai export") == long_table(5)
+  })
+}
+
+test "old mail leaves the ship its plan and its downloads" with scenarios {
+  with_office(() => {
+    (start, skipped) = each((0, "skipped full copy of 2\n"), (1, "skipped patch 1 to 2\n"), (2, ""))
+    _ = ok("office shore plan {start} --out old")
+    seal(long_table(3))
+    accept_plan("kwai", 0)
+    finish_plan("kwai")
+    seal(long_table(4))
+    accept_plan("kwai", 3)
+    _ = ok("ship kwai fetch shore --max-bytes 50")
+
+    aboard = back_up("kwai")
+    expect ok("ship kwai accept old")
+      == "{skipped}holds edition 3, with 1 step left to edition 4 and 50 of 105 bytes fetched\n"
+    expect back_up("kwai") == aboard
+  })
+}
+
+test "a late plan is refused if its shortcut passes over the ship's edition" with scenarios {
+  with_fleet(() => {
+    _ = ok("office shore plan 3 --out late")
+    accept_plan("aranui", 4)
+    _ = ok("ship aranui fetch shore --max-bytes 50")
+
+    aboard = back_up("aranui")
+    expect run_command("ship aranui accept late") == refused(
+      "the plan is for edition 3, but this ship holds 4, and can't use its shortcut 3 to 6"
+    )
+    expect back_up("aranui") == aboard
+
+    finish_plan("aranui")
+    expect ok("ship aranui accept late")
+      == "skipped shortcut 3 to 6\nholds edition 6, with no steps left\n"
+  })
+}
+
+test "another office's late plan is stopped by its patch" with scenarios {
+  with_ship_under_way(() => {
+    _ = ok("office rival init --allowance 0")
+    for edition in 1..=5 {
+      write_file("rival.csv", long_table(10 + edition))
+      _ = ok("office rival seal rival.csv")
+    }
+
+    _ = ok("office rival plan 3 --out theirs")
+    _ = ok("ship kwai accept theirs")
+    expect run_command("ship kwai fetch shore")
+      == refused("this office doesn't have the plan's patch 4 to 5")
+    _ = ok("ship kwai fetch rival")
+    expect run_command("ship kwai apply") == refused("the patch 4 to 5 is for another edition")
+    expect ok("ship kwai export") == long_table(4)
   })
 }

@@ -65,13 +65,17 @@ fn Ship.save(edit self) {
   @downloads.keep_only(@state.steps)
 }
 
-// The plan takes the place of any earlier one.
-pub fn Ship.accept(edit self, plan: Plan) {
-  claim before Ship.save(_) { plan.start == old @state.held.edition }
-  claim if succeeds { @state.steps == plan.steps and Ship.save returned _ }
+// The plan takes the place of any earlier one, unless it's old mail. Returns the steps that were
+// skipped because it came late.
+pub fn Ship.accept(edit self, plan: Plan) -> List<Part> {
+  spec own = old @state.held.edition
+  spec is_late = plan.start.number < own.number
+  claim before Ship.save(_) { plan.start == own or is_late }
+  claim if succeeds and not is_late { @state.steps == plan.steps and Ship.save returned _ }
 
   held = @state.held.edition
-  if plan.start.number != held.number {
+  if plan.start.number < held.number { return @accept_late(plan) }
+  if plan.start.number > held.number {
     fail error.other(
       "the plan is for edition {plan.start.number}, but this ship holds {held.number}"
     )
@@ -83,6 +87,25 @@ pub fn Ship.accept(edit self, plan: Plan) {
 
   @state.steps = plan.steps
   @save()
+  []
+}
+
+fn Ship.accept_late(edit self, plan: Plan) -> List<Part> {
+  held = @state.held.edition.number
+  skipped = plan.steps.filter(step => step.to <= held)
+  left = plan.steps.filter(step => step.to > held)
+  next = left.first() else return skipped
+
+  // A shortcut that passes over the ship's edition could be downloaded, but never applied.
+  if next.from != 0 and next.from != held {
+    fail error.other(
+      "the plan is for edition {plan.start.number}, but this ship holds {held}, and can't use its {next}"
+    )
+  }
+
+  @state.steps = left
+  @save()
+  skipped
 }
 
 pub fn Ship.received(self, part: Part) -> Size { @downloads.received(part) }

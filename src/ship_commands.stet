@@ -67,8 +67,8 @@ pub fn run(folder: Path, command: Command, edit problems: List<LogLine>) -> List
 fn accept(folder: Path, file: Path) -> Text {
   plan = Plan.decode(io.read(file)) else fail error.other("{file} isn't a plan, or is damaged")
   var aboard = ship.open_or_start(folder)
-  aboard.accept(plan)
-  status(aboard)
+  skipped = aboard.accept(plan)
+  skipped.map(step => "skipped {step}\n").join("") + status(aboard)
 }
 
 // Returns bytes, since a skipped file's name needn't be UTF-8.

@@ -49,10 +49,8 @@ ship apply
 ship export | cmp - ports.csv
 [ -z "$(ls -A kwai/downloads)" ]
 
-code=0
-ship accept plan 2> err || code=$?
-[ "$code" = 1 ]
-expect_text err 'the plan is for edition 1, but this ship holds 31'
+ship accept plan > out
+printf 'skipped shortcut 1 to 31\nholds edition 31, with no steps left\n' | cmp - out
 
 # A link doesn't get a plan into the office's folder, even if what it leads to isn't there yet.
 ln -s shore/parts/31-32.patch outbox
