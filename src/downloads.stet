@@ -127,6 +127,8 @@ pub fn Downloads.verified(edit self, part: Part) -> List<u8> {
 }
 
 pub fn Downloads.keep_only(edit self, parts: [Part]) {
+  claim every part in parts, at: Int { @has(part, at) == (old self).has(part, at) }
+
   wanted = Set.of(parts.map(part => codec.hex(part.checksum)))
   @remove_where(checksum => not wanted.has(checksum))
   _ = file_changes.remove_temps(@folder) catch io.Error { reason: :missing, .. } {}

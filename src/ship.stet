@@ -70,8 +70,38 @@ fn Ship.save(edit self) {
 pub fn Ship.accept(edit self, plan: Plan) -> List<Part> {
   spec own = old @state.held.edition
   spec is_late = plan.start.number < own.number
-  claim before Ship.save(_) { plan.start == own or is_late }
-  claim if succeeds and not is_late { @state.steps == plan.steps and Ship.save returned _ }
+  spec ahead = plan.steps.filter(step => step.to > own.number)
+  spec can_join = ahead.first() is some(next) and (next.from == 0 or next.from == own.number)
+
+  // It takes a plan for its own edition, or a late one that it can join. Any other changes nothing
+  // aboard, and is refused unless it's old mail.
+  claim if plan.start == own or (is_late and can_join) {
+    Ship.save called and succeeds == (Ship.save returned _)
+  } else {
+    Ship.save never called
+      and @state.steps == old @state.steps
+      and succeeds == (is_late and ahead.is_empty())
+  }
+
+  claim never uses files except [Ship.save]
+  claim before Ship.save(ship) {
+    ship.state.steps == if is_late { ahead } else { plan.steps }
+  }
+
+  claim if succeeds and not is_late { @state.steps == plan.steps and result.is_empty() }
+  claim if succeeds and is_late { result == plan.steps.filter(step => step.to <= own.number) }
+
+  // A late plan gives the ship no step that leads back, or that it was told had been skipped.
+  claim if succeeds and is_late and Ship.save called {
+    every step in @state.steps { step.to > own.number and not result.has(step) }
+  }
+
+  // Whatever had arrived of the steps left is still there.
+  claim if succeeds {
+    every step in @state.steps, at: Int {
+      @downloads.has(step, at) == (old @downloads).has(step, at)
+    }
+  }
 
   held = @state.held.edition
   if plan.start.number < held.number { return @accept_late(plan) }
