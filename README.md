@@ -68,7 +68,7 @@ that don't come. Here the second of three is lost:
 
 | `catchup ship FOLDER …` | |
 |-|-|
-| `accept PLAN` | Takes up a plan, in place of any earlier one |
+| `accept PLAN` | Takes up a plan, or what's left of a late one, in place of any earlier one |
 | `fetch OFFICE [--max-bytes N]` | Downloads what the plan still lacks |
 | `receive PARCEL…` | Keeps the bytes that it lacks, from parcels in any order |
 | `request --out FILE` | Writes down the gaps, for the office to `send` |
@@ -85,6 +85,20 @@ Otherwise it says "the best choice found", and a better one may exist.
 Those commands hold the whole history in memory. On our machine they took 0.1 s for 20,000 rows, a
 year of editions and 50 ships, and 3 s and 750 MB for a million rows. The choice takes time and memory
 by the square of the longest absence (26 s for ten years and 200 ships), so retire ships that are gone.
+
+## Late plans
+
+A plan is late if it was made for an earlier edition than the ship holds. `accept` skips each step that
+ends at or before the ship's edition, and names it:
+
+    skipped patch 3 to 4
+    holds edition 4, with 2 steps left to edition 6 and 45 of 210 bytes fetched
+
+The other steps become the ship's plan, even if the one it had went further, and keep whatever has arrived
+of them. If there are none, the plan is old mail, and the ship keeps its plan and all of its downloads.
+
+A late plan is refused if it has a shortcut that passes over the ship's edition, as 1 to 3 does for a ship
+that holds 2, since the ship could never apply it. So is a damaged plan, or one for a later edition.
 
 ## What a fetch reads
 
@@ -132,9 +146,15 @@ don't cover a crash, or another program that changes the folder.
   bytes read back as that patch. A seal makes no edition only if no row has changed. Getting those rows
   from the CSV file is only tested.
 - **The right edition.** A patch is refused unless the table is the edition that it was made from, by
-  both number and SHA-256 digest. A full copy replaces any edition. A ship accepts only a plan for the
-  edition that it holds, and no command saves it with any table but the one it had or the one that a
-  patch gave. That a good patch is applied, and not refused for its result, is only tested.
+  both number and SHA-256 digest. A full copy replaces any edition. No command saves a ship with any
+  table but the one it had or the one that a patch gave. That a good patch is applied, and not refused
+  for its result, is only tested.
+- **Accepting.** A ship takes all of a plan for the very edition that it holds. Of a late plan it takes
+  just the steps that end after its edition, provided that the first is a full copy or starts at its
+  edition's number, and skips the rest. Old mail succeeds, any other plan is refused, and neither writes
+  or removes a file. After an `accept` that succeeds, the ship's list of pieces has all that it had of the
+  steps left. That their files stay too, that a step gives the edition that the plan says, and the
+  printed lines are only tested.
 - **Plans.** The catalog has a plan from every edition, unless a route would pass 2^56 bytes. The plan
   leads to the latest edition by parts in the catalog, and no other way through its patches, shortcuts
   and full copies has fewer bytes. Each part enters the catalog with the size and checksum of the bytes
@@ -196,6 +216,8 @@ don't cover a crash, or another program that changes the folder.
   a part, whether that part is kept or made again, and while a `send` is stuck at its parcels.
 - **The mail as a whole.** With generated losses, repeats, orders and damage, between fetches and applied
   steps, every command does what a byte-by-byte model does, and one answered request finishes the plan.
+- **Plans that come late or twice.** With generated orders of plans, between fetches and applied steps,
+  a ship does what a plain model does, and can finish whichever plan it's left with.
 - Reading and writing CSV, the commands, tidying up, and whole voyages, on generated events and on
   50,000 rows.
 
