@@ -137,46 +137,52 @@ through all of the part's pieces for each, so its time grows faster than their n
 
 ## What's proved
 
-The proofs are about one run of a command. They stop at the calls that read and write files, so they
-don't cover a crash, or another program that changes the folder.
+The proofs are about one run of a command, so they don't cover a crash, or another program that changes
+the folder. Several rules rest on these jobs, which are only tested:
+
+- writing a catalog, a ship's table or a parcel to its file, and reading the first two back
+- working out an edition's digest, and comparing a part with its checksum
+- keeping a ship's downloads on its disk. The proofs go by the ship's list of the bytes that have arrived.
+  They don't show that its files match that list, or that `fetch` and `receive` throw away only damaged steps.
+
+The rules:
 
 - **Shortcuts.** Every shortcut and full copy that the office writes is composed from the sealed patches
   that its catalog lists. It gives exactly the rows that they give in order, and names no row that ends
   as it began. A sealed patch turns the latest edition into the rows that were given, and a patch's
-  bytes read back as that patch. A seal makes no edition only if no row has changed. Getting those rows
-  from the CSV file is only tested.
+  bytes read back as that patch. A seal never says that nothing has changed when a row has. Getting the
+  rows from the CSV file is only tested.
 - **The right edition.** A patch is refused unless the table is the edition that it was made from, by
-  both number and SHA-256 digest. A full copy replaces any edition. No command saves a ship with any
-  table but the one it had or the one that a patch gave. That a good patch is applied, and not refused
-  for its result, is only tested.
-- **Accepting.** A ship takes all of a plan for the very edition that it holds. Of a late plan it takes
-  just the steps that end after its edition, provided that the first is a full copy or starts at its
-  edition's number, and skips the rest. Old mail succeeds, any other plan is refused, and neither writes
-  or removes a file. After an `accept` that succeeds, the ship's list of pieces has all that it had of the
-  steps left. That their files stay too, that a step gives the edition that the plan says, and the
-  printed lines are only tested.
+  both number and SHA-256 digest. A full copy has no such check: it replaces any table, even one from
+  another office. A ship's table changes only by a patch or a full copy. That a sound patch for
+  the right edition is always applied is only tested.
+- **Accepting.** A ship takes all of a plan for the very edition that it holds. Of a late plan, it skips
+  the steps that end at or before its edition. It takes the rest if they begin at that edition or with a
+  full copy. If none are left, `accept` succeeds and changes no file. Any other plan is refused, with no
+  file changed. Accepting keeps whatever has arrived of the steps left. A late plan is judged by edition
+  numbers alone, so another office's is taken too. That a step gives the edition that the plan says, and
+  the printed lines, are only tested.
 - **Plans.** The catalog has a plan from every edition, unless a route would pass 2^56 bytes. The plan
   leads to the latest edition by parts in the catalog, and no other way through its patches, shortcuts
   and full copies has fewer bytes. Each part enters the catalog with the size and checksum of the bytes
   that were written to its file, or found there already. Printing and saving the plan is only tested.
-- **The allowance.** The catalog's shortcuts never take more than the allowance. The chosen ones fit it
-  by their predicted sizes, and recording them can't fail. That the predictions are the real sizes is
-  only tested.
+- **The allowance.** The shortcuts that the catalog lists never take more than the allowance. They're
+  chosen by predicted sizes, and all of them are kept if those are right. The predictions, and removing
+  the old shortcuts' files, are only tested.
 - **What the choice is based on.** The search is given the allowance, the full copy's size, and the
   number of ships at each edition that a shortcut could help. The catalog calls a choice the best only
   if the search said that it finished, or there was no such ship. That it then is the best is only
   tested.
-- **Sealed editions.** No command saves a catalog that alters or drops a sealed edition's entry. No
-  later seal or shortcut is written over its patch's file, though the full copy of edition 1 is that
-  same file. A part's file is removed only after a catalog that doesn't list it has been saved. No
-  catalog is saved that ends before the edition which the folder marks as its latest. Keeping that mark,
-  getting the right editions back after an older catalog is restored, and keeping `plan --out` out of
-  the office's folder are only tested.
+- **Sealed editions.** No command alters or drops an edition that the catalog lists, or writes a later
+  seal or a shortcut over its patch. A part's file is removed only after a catalog that doesn't list it
+  has been saved. No catalog is saved that ends before the edition which the folder marks as its latest.
+  Keeping that mark, and keeping `plan --out` out of the office's folder, are only tested. That the right
+  editions come back after a backup is restored isn't proved, and REVIEWS.md has a case where they don't.
 - **Downloads.** A fetch saves no byte of a part unless the whole part has been checked against the
   plan's size and checksum, and the byte is in its place. That check is made on every fetch. A fetch
-  saves at most 64 KiB at a time, and no more once a save has failed. It writes and removes files only
-  to save or throw away those pieces. That it counts its bytes rightly, and that the next fetch carries
-  on from there, is only tested.
+  saves at most 64 KiB at a time, and no more once a save has failed. It changes no files but the ship's
+  downloads. That it counts its bytes rightly, and that the next fetch carries on from there, is only
+  tested.
 - **Sending.** A `send` that succeeds has put every byte that was asked for in a parcel, and a plan asks
   for all of each step. No parcel has any other byte, or more than N − 128. Each byte is in its place, from
   a part that was checked whole, and no parcel is written until every part has been read. A parcel or a
@@ -184,17 +190,17 @@ don't cover a crash, or another program that changes the folder.
   of the files, and keeping them out of the office's folder are only tested.
 - **Receiving.** A ship saves no byte but a fetch's, or one in its place from a parcel whose checksum was
   right. A parcel is skipped just if its part isn't among the steps left. From any other, the ship saves
-  the bytes that it lacked and no others, unless a save fails. That every file is tried, the counts, and
-  throwing away only a damaged step are only tested.
+  the bytes that it lacked and no others, unless a save fails. That every file is tried, and the counts, are
+  only tested.
 - **Requests.** A request has every byte that the steps left lack and no other, with neighboring bytes as
-  one gap. What a ship lacks is judged by its list of pieces. Reading that list from its folder, and saving
-  the request, are only tested.
+  one gap. Saving it is only tested.
 
 ## What's checked at run time
 
 - Every catalog, plan, request, parcel, part and ship's table matches its checksum before it's used. That
   includes a dropped or damaged part that's made again for a ship. A patch that a restored catalog lacks
-  is checked by the digests of its two editions instead.
+  has no checksum left. It's checked only to start from the edition before, and to give the rows that it
+  names itself, so one that was left by a failed seal can pass.
 - After each step, the ship's rows have the digest of the edition that the patch names.
 - Each chosen shortcut fits by its real size. If a prediction was ever too low, the office would leave
   that shortcut out and say "the best choice found", and the seal would go ahead.
@@ -226,4 +232,4 @@ don't cover a crash, or another program that changes the folder.
 `rows`, `editions`, `history`, `planner`, `runs`, `parcels`, `requests` and `shortcuts/` in src/ are the
 logic, and touch no files. `office`, `outbox`, `ship` and `downloads` keep the folders, and each begins
 with its layout. main.stet has the claims that cover every command. NOTES.md has the rules and the open
-questions.
+questions, and REVIEWS.md has what reviews have found.
