@@ -857,6 +857,47 @@ test "whatever failed in its seal, an edition that was announced outlasts an old
   })
 }
 
+fn restore(backup: Map<Text, List<u8>>) {
+  for path, contents in backup { write_file(path, contents) }
+}
+
+// Fails to seal a draft, on a disk that has room for its patch but not for its full copy.
+fn fail_to_seal(csv: Str) {
+  write_file("draft.csv", csv)
+  room = scenarios.main_host().edit_disk(disk => replace(edit disk.free_bytes, 700))
+  expect run_command("office shore seal draft.csv").stderr.ends_with(": the disk is full\n")
+  scenarios.main_host().edit_disk(disk => disk.free_bytes = room)
+}
+
+fn draft_table(edition: Int) -> Text { long_table(edition) + "port 99,DRAFT\n" }
+
+fn never_sealed(edition: Int) -> CommandResult {
+  refused("\"{path_of(edition - 1, edition)}\" isn't the patch that was sealed")
+}
+
+test "a restore doesn't pass off a failed seal's draft as a sealed edition" with scenarios {
+  scenarios.run(main, autostart: false, () => {
+    _ = ok("office shore init --allowance 0")
+    seal(long_table(1))
+    fail_to_seal(draft_table(2))
+    backup = back_up_office()
+    latest = each(2, 3)
+    for edition in 2..=latest { seal(long_table(edition)) }
+    sealed = back_up_office()
+
+    restore(backup)
+    restored = back_up_office()
+    expect run_command("office shore report Kwai 1") == never_sealed(2)
+    expect back_up_office() == restored
+
+    write_file(path_of(1, 2), sealed[path_of(1, 2)])
+    _ = ok("office shore report Kwai 1")
+    for edition in 1..=latest {
+      expect ok("office shore export {edition}") == long_table(edition)
+    }
+  })
+}
+
 test "a ship doesn't pay for the office's damaged file" with scenarios {
   scenarios.run(main, autostart: false, () => {
     _ = ok("office shore init --allowance 100000")
