@@ -831,7 +831,7 @@ test "whichever backup is copied over the office, no edition is lost or numbered
         :reported => _ = ok("office shore report Kwai {latest / 2}")
         :backed_up => backup = back_up_office()
         :restored_catalog => write_file("shore/catalog", backup["shore/catalog"])
-        :restored_every_file => for path, contents in backup { write_file(path, contents) }
+        :restored_every_file => restore(backup)
       }
     }
 
@@ -894,6 +894,75 @@ test "a restore doesn't pass off a failed seal's draft as a sealed edition" with
     _ = ok("office shore report Kwai 1")
     for edition in 1..=latest {
       expect ok("office shore export {edition}") == long_table(edition)
+    }
+  })
+}
+
+// Before each edition is sealed, a draft of it may fail, and the office is backed up.
+data Day { has_draft: Bool, is_restored: Bool }
+
+test "whatever backups hold, a change takes back just what was sealed, or names the wrong patch" (
+  days: [Day; 4],
+  is_newest_first: Bool,
+) with scenarios {
+  scenarios.run(main, autostart: false, () => {
+    _ = ok("office shore init --allowance 1000")
+    var backups = List<Map<Text, List<u8>>>()
+    for held, day in days {
+      _ = ok("office shore report Kwai {held / 2}")
+      if day.has_draft { fail_to_seal(draft_table(held + 1)) }
+      if day.is_restored { backups.push(back_up_office()) }
+      seal(long_table(held + 1))
+    }
+
+    sealed = back_up_office()
+    if is_newest_first { backups.reverse() }
+    for backup in backups { restore(backup) }
+
+    // Each patch that was replaced is named in turn, until it's put back.
+    for edition in 1..=4 {
+      path = path_of(edition - 1, edition)
+      restored = back_up_office()
+      if restored[path] == sealed[path] { continue }
+      for change in ["seal next.csv", "report Kwai 0", "retire Kwai", "allow 0"] {
+        outcome = run_command("office shore {change}")
+        expect outcome == never_sealed(edition) and back_up_office() == restored
+      }
+
+      write_file(path, sealed[path])
+    }
+
+    expect ok("office shore seal next.csv") == "nothing has changed since edition 4\n"
+    for edition in 1..=4 {
+      expect ok("office shore export {edition}") == long_table(edition)
+    }
+  })
+}
+
+test "however a draft's seal was cut off, a backup of it changes no sealed edition" with scenarios {
+  with_office(() => {
+    _ = simulate(() => run_command("office shore seal calm.csv"))
+    (backup, is_listed) = (back_up_office(), ok("office shore export") == calm)
+    scenarios.power_loss()
+    has_lasted = ok("office shore export") == calm
+    seal(after)
+    restore(backup)
+
+    restored = back_up_office()
+    if has_lasted or not backup.has(path_of(2, 3)) {
+      _ = ok("office shore report Kwai 1")
+      expect ok("office shore export 3") == if has_lasted { calm } else { after }
+      expect ok("office shore export") == after
+    } else if is_listed {
+      for command in ["report Kwai 1", "export 3", "plan 0"] {
+        expect run_command("office shore {command}")
+          == refused(`the catalog in shore lists a "shore/parts/2-3.patch" that was never sealed`)
+      }
+
+      expect back_up_office() == restored
+    } else {
+      expect run_command("office shore report Kwai 1") == never_sealed(3)
+      expect back_up_office() == restored
     }
   })
 }
@@ -1059,7 +1128,7 @@ test "whichever of the office's parts are damaged, a ship gets no bad byte and l
     }
 
     // Had a byte been bad, the part would now be thrown away.
-    for path, contents in backup { write_file(path, contents) }
+    restore(backup)
     lacking = total_size(plan.steps) - reached
     expect ok("ship kwai fetch shore").starts_with("fetched {lacking} bytes\n")
     _ = ok("ship kwai apply")
