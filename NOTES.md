@@ -29,6 +29,7 @@
 12. If the power fails during `receive`, I keep what I had, and can run it again.
 13. A late plan never takes my ship back to an older edition, or makes it download a step that it skipped.
 14. If the plan that I'm following comes again, accepting it loses nothing that has arrived.
+15. No restore makes my office publish rows that were never sealed.
 
 ## Other rules
 - A key can't be empty or repeated, and is compared byte for byte. Every row has the header's number
@@ -71,7 +72,11 @@
   stops every change until it's restored from a backup. A ship whose table is damaged starts again in
   an empty folder.
 - If a restored catalog lacks later editions, the next change takes them back from their patches, and
-  other commands refuse until then. The allowance and the ships' reports are the backup's.
+  other commands refuse until then. The allowance and the ships' reports are the backup's. If a patch
+  doesn't give the rows that were sealed, the change fails, names the earliest such patch, and writes nothing.
+- A restored catalog that lists other rows than were sealed stops the office, until another is restored.
+- A damaged or unreadable `latest-N` is written again by the next change or `plan`. If the catalog lacks
+  edition N, it stops the office instead.
 - During a change, or after one that was cut off, the old shortcuts are on the disk beside the new.
   They're removed when a change finishes.
 - A power cut may bring back a temporary file or a piece of a download that had just been removed. It

@@ -22,10 +22,13 @@ claim before office.save_catalog(_, saved) {
   }
 }
 
-// Nor does one save a catalog that lacks an edition which is marked as sealed.
+// Nor does one save a catalog that lacks an edition which is marked as sealed, or has other rows
+// for it.
 claim before office.save_catalog(_, saved) {
   if office.decode_catalog called {
-    last latest_mark.read returned marked and marked <= saved.sealed.size
+    last latest_mark.read returned mark
+      and mark.latest <= saved.sealed.size
+      and office.agrees(saved.sealed, mark)
   }
 }
 

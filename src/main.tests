@@ -137,6 +137,25 @@ test "an office with no mark of its latest edition works, and gets one" with sce
   })
 }
 
+test "a damaged mark is mended, unless a restored catalog needs it" with scenarios {
+  with_office(() => {
+    backup = back_up_catalog()
+    seal(after)
+    intact = back_up_office()
+    damage("shore/latest-3")
+    if each(true, false) {
+      write_file("shore/catalog", backup)
+      expect run_command("office shore allow 1000") == refused(`"shore/latest-3" is damaged`)
+      write_file("shore/latest-3", "")
+    } else {
+      expect ok("office shore export") == after
+    }
+
+    _ = ok("office shore allow 1000")
+    expect back_up_office() == intact
+  })
+}
+
 test "a plan takes the patch or the full copy, whichever is smaller" with scenarios {
   with_office(() => {
     expect ok("office shore plan 2") == "edition 2 needs no download\n"
@@ -956,7 +975,7 @@ test "however a draft's seal was cut off, a backup of it changes no sealed editi
     } else if is_listed {
       for command in ["report Kwai 1", "export 3", "plan 0"] {
         expect run_command("office shore {command}")
-          == refused(`the catalog in shore lists a "shore/parts/2-3.patch" that was never sealed`)
+          == refused("the catalog in shore lists a shore/parts/2-3.patch that was never sealed")
       }
 
       expect back_up_office() == restored

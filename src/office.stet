@@ -1,7 +1,7 @@
 // The shore office's folder:
 //
 //   catalog              what has been published
-//   latest-N             the latest edition's number, in case an older catalog is restored
+//   latest-N             which editions have been sealed, in case a backup is restored
 //   parts/FROM-TO.patch  each sealed patch, shortcut and full copy
 //
 // A change writes its new parts, then replaces the catalog, and only then removes the parts that
@@ -16,7 +16,7 @@ import ./catalog { Catalog, Sealed }
 import ./checked
 import ./editions { Edition, Patch, Table, digest_of }
 import ./history { History, Span }
-import ./latest_mark
+import ./latest_mark { Mark }
 import ./planner { Part }
 import ./plans { Plan }
 import ./rows { Rows, difference, row_after }
@@ -48,7 +48,7 @@ pub fn change<T: Owned, E>(folder: Path, work: fn(edit Office) -> T fails E) -> 
 
   var office = open(folder, is_read_only: false)
   io.make_folders("{folder}/parts")
-  office.recover_editions(latest_mark.read(folder))
+  office.recover_editions(office.read_mark())
   listed = office.catalog.kept()
   outcome = work(edit office)
   office.restock(listed)
@@ -82,7 +82,7 @@ fn open(folder: Path, is_read_only: Bool) -> Office {
 // Fails if the catalog would pass off an older edition as the latest.
 fn open_current(folder: Path, is_read_only: Bool) -> Office {
   office = open(folder, is_read_only)
-  latest = latest_mark.read(folder)
+  latest = office.read_mark().latest
   if office.catalog.latest() < latest {
     fail error.other(
       "the catalog in {folder} lacks edition {latest}, until the office's next seal, report or allow"
@@ -92,17 +92,41 @@ fn open_current(folder: Path, is_read_only: Bool) -> Office {
   office
 }
 
+// Fails if the catalog has other rows for an edition than the mark has. A backup's can, if it was
+// taken after a seal that was cut off, and that a power cut then undid.
+fn Office.read_mark(self) -> Mark {
+  claim if succeeds {
+    last latest_mark.read returned result and agrees(@catalog.sealed, result)
+  }
+
+  mark = latest_mark.read(@folder, @catalog.latest())
+  for at, sealed in @catalog.sealed {
+    if mark.digests.get(at) is some(digest) and digest != sealed.digest {
+      path = path_of(@folder, sealed.patch.span())
+      fail error.other("the catalog in {@folder} lists a {path} that was never sealed")
+    }
+  }
+
+  mark
+}
+
+// Whether each edition that's both listed and marked has the same digest in both.
+pub spec fn agrees(sealed: [Sealed], mark: Mark) -> Bool {
+  every i in 0..min(sealed.size, mark.digests.size) { sealed[i].digest == mark.digests[i] }
+}
+
 fn decode_catalog(file: [u8]) -> Catalog? { bytes.try_decode<Catalog>(try checked.unwrap(file)) }
 
 fn save_catalog(folder: Path, catalog: Catalog) {
   io.save("{folder}/catalog", checked.wrap(bytes.encode(catalog)))
-  latest_mark.raise(folder, catalog.latest())
+  latest_mark.raise(folder, catalog.sealed.map(sealed => sealed.digest))
 }
 
-// Lists again the editions that a restored catalog lacks. A patch beyond `latest` is from a seal
-// that was cut off, and doesn't count.
-fn Office.recover_editions(edit self, latest: Size) {
-  claim if succeeds { @catalog.latest() >= latest }
+// Lists again the editions that a restored catalog lacks. A patch beyond the mark is from a seal
+// that was cut off, and doesn't count. A restore can also put such a patch in a sealed one's place.
+fn Office.recover_editions(edit self, mark: Mark) {
+  claim if succeeds { @catalog.latest() >= mark.latest }
+  claim if agrees(old @catalog.sealed, mark) { agrees(@catalog.sealed, mark) }
   claim (old @catalog.sealed).is_prefix_of(@catalog.sealed)
 
   // Each entry is that of the bytes that were read, and of the rows that they gave.
@@ -113,10 +137,10 @@ fn Office.recover_editions(edit self, latest: Size) {
       and digest == digest_of(next.rows)
   }
 
-  if @catalog.latest() >= latest { return }
+  if @catalog.latest() >= mark.latest { return }
 
   var table = @table_at(@catalog.latest())
-  for from in @catalog.latest()..latest {
+  for from in @catalog.latest()..mark.latest {
     path = path_of(@folder, Span { from, to: from + 1 })
     contents = io.read(path)
 
@@ -124,6 +148,10 @@ fn Office.recover_editions(edit self, latest: Size) {
     patch = Patch.decode(contents) else fail damaged(path)
     if patch.from != table.edition or patch.to.number != from + 1 { fail damaged(path) }
     table = table.patched(patch) catch _ { fail damaged(path) }
+    if mark.digests.get(from) is some(digest) and digest != table.edition.digest {
+      fail error.other("{path} isn't the patch that was sealed")
+    }
+
     @catalog.seal(table.edition.digest, part_of(patch, contents))
   }
 }
