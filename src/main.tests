@@ -156,6 +156,20 @@ test "a damaged mark is mended, unless a restored catalog needs it" with scenari
   })
 }
 
+test "an earlier release's mark brings its edition back, even with no sound full copy" (how: Harm)
+    with scenarios {
+  with_office(() => {
+    backup = back_up_catalog()
+    seal(after)
+    intact = back_up_office()
+    write_file("shore/catalog", backup)
+    write_file("shore/latest-3", "")
+    harm(path_of(0, 3), how)
+    _ = ok("office shore allow 1000")
+    expect back_up_office() == intact
+  })
+}
+
 test "a plan takes the patch or the full copy, whichever is smaller" with scenarios {
   with_office(() => {
     expect ok("office shore plan 2") == "edition 2 needs no download\n"
@@ -923,6 +937,7 @@ data Day { has_draft: Bool, is_restored: Bool }
 test "whatever backups hold, a change takes back just what was sealed, or names the wrong patch" (
   days: [Day; 4],
   is_newest_first: Bool,
+  is_earlier_release: Bool,
 ) with scenarios {
   scenarios.run(main, autostart: false, () => {
     _ = ok("office shore init --allowance 1000")
@@ -935,6 +950,7 @@ test "whatever backups hold, a change takes back just what was sealed, or names 
     }
 
     sealed = back_up_office()
+    if is_earlier_release { write_file("shore/latest-4", "") }
     if is_newest_first { backups.reverse() }
     for backup in backups { restore(backup) }
 

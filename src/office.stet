@@ -14,7 +14,7 @@ import io
 import sha256
 import ./catalog { Catalog, Sealed }
 import ./checked
-import ./editions { Edition, Patch, Table, digest_of }
+import ./editions { Digest, Edition, Patch, Table, digest_of }
 import ./history { History, Span }
 import ./latest_mark { Mark }
 import ./planner { Part }
@@ -141,6 +141,7 @@ fn Office.recover_editions(edit self, mark: Mark) {
 
   var table = @table_at(@catalog.latest())
   for from in @catalog.latest()..mark.latest {
+    expected = @sealed_digest(mark, from + 1)
     path = path_of(@folder, Span { from, to: from + 1 })
     contents = io.read(path)
 
@@ -148,12 +149,28 @@ fn Office.recover_editions(edit self, mark: Mark) {
     patch = Patch.decode(contents) else fail damaged(path)
     if patch.from != table.edition or patch.to.number != from + 1 { fail damaged(path) }
     table = table.patched(patch) catch _ { fail damaged(path) }
-    if mark.digests.get(from) is some(digest) and digest != table.edition.digest {
+    if expected is some(digest) and digest != table.edition.digest {
       fail error.other("{path} isn't the patch that was sealed")
     }
 
     @catalog.seal(table.edition.digest, part_of(patch, contents))
   }
+}
+
+// An earlier release's mark has no digests. The next patch then says what was sealed, or for the
+// latest edition, its full copy. Returns none if that can't be read either.
+fn Office.sealed_digest(self, mark: Mark, number: Size) -> Digest? {
+  if mark.digests.get(number - 1) is some(digest) { return digest }
+  if number < mark.latest { return @read_unlisted(number, number + 1)?.from.digest }
+
+  full_copy = try @read_unlisted(0, number)
+  table = Table.empty().patched(full_copy) catch _ { return none }
+  table.edition.digest
+}
+
+fn Office.read_unlisted(self, from: Size, to: Size) -> Patch? {
+  contents = io.read(path_of(@folder, Span { from, to })) catch _ { return none }
+  Patch.decode(contents)
 }
 
 fn damaged(path: Path) -> error.Error { error.other("{path} is damaged") }
