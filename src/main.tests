@@ -1777,6 +1777,26 @@ test "another office's late plan is stopped by its patch" with scenarios {
   })
 }
 
+fn seal_at_rival(csv: Str) {
+  write_file("rival.csv", csv)
+  _ = ok("office rival seal rival.csv")
+}
+
+test "another office's late plan is refused, and so is a rebuilt office's" with scenarios {
+  with_ship_under_way(() => {
+    // The rival has the same first three editions, as one that was rebuilt from a backup would.
+    _ = ok("office rival init --allowance 0")
+    for csv in [calm, storm, long_table(3), draft_table(4)] { seal_at_rival(csv) }
+    if each(true, false) { seal_at_rival(draft_table(5)) }
+    _ = ok("office rival plan {each(0, 3)} --out theirs")
+
+    aboard = back_up("kwai")
+    expect run_command("ship kwai accept theirs")
+      == refused("the plan is for another office's edition 4")
+    expect back_up("kwai") == aboard
+  })
+}
+
 test "whatever fails, a late plan is accepted whole or not at all" with scenarios {
   with_ship_under_way(() => {
     seal(long_table(6))
