@@ -1797,6 +1797,44 @@ test "another office's late plan is refused, and so is a rebuilt office's" with 
   })
 }
 
+type Held = Int where 1 <= it <= 4
+
+test "wherever two offices' editions differ, a plan is taken only if the ship's is the same in both" (
+  differs: [Bool; 5],
+  held: Held,
+  has_shortcuts: Bool,
+) with scenarios {
+  scenarios.run(main, autostart: false, () => {
+    _ = ok("office shore init --allowance 0")
+    for edition in 1..=held { seal(long_table(edition)) }
+    accept_plan("kwai", 0)
+    finish_plan("kwai")
+    aboard = back_up("kwai")
+
+    _ = ok("office rival init --allowance {if has_shortcuts { 1000 } else { 0 }}")
+    for latest in 1..=5 {
+      seal_at_rival(if differs[latest - 1] { draft_table(latest) } else { long_table(latest) })
+      if latest == 1 { _ = ok("office rival report Taporo 1") }
+      for start in 0..=min(held, latest) {
+        steps = ok("office rival plan {start} --out theirs")
+        outcome = run_command("ship kwai accept theirs")
+        if latest >= held and differs[held - 1] {
+          expect outcome == refused("the plan is for another office's edition {held}")
+        } else if latest <= held {
+          expect outcome.exit_code == 0
+        } else if held > 1 and steps.contains("shortcut 1 to {latest}") {
+          expect outcome.stderr.ends_with("can't use its shortcut 1 to {latest}\n")
+        } else {
+          expect outcome.exit_code == 0 and outcome.stdout.contains("left to edition {latest}")
+          restore(aboard)
+        }
+
+        expect back_up("kwai") == aboard
+      }
+    }
+  })
+}
+
 test "whatever fails, a late plan is accepted whole or not at all" with scenarios {
   with_ship_under_way(() => {
     seal(long_table(6))
