@@ -4,10 +4,6 @@
 - **What if a late plan's shortcut passes over the ship's edition,** as 1 to 3 does for a ship that holds 2?
   The ticket would have it fetched and applied, but rule 2 forbids applying it, so the ship would give up
   its plan and downloads for a step that it can't use. `accept` refuses that plan, and names the shortcut.
-- **Should a ship be able to tell another office's late plan?** It can't today, since a plan has the digest
-  of only the edition that it was made for, and a ship of only the one that it holds. So it takes that plan
-  like any other. Its own office won't give it the parts, and `apply` refuses the other's patches, but not
-  its full copy. Telling them apart would need more in the plan's file or the ship's.
 
 ## Rules that must always hold
 1. A shortcut gives me exactly the rows that its patches would have given me in order, and has no
@@ -30,6 +26,8 @@
 13. A late plan never takes my ship back to an older edition, or makes it download a step that it skipped.
 14. If the plan that I'm following comes again, accepting it loses nothing that has arrived.
 15. No restore makes my office publish rows that were never sealed.
+16. No plan gives my ship steps unless it holds that office's own edition, except a late one that was
+    written before plans had fingerprints.
 
 ## Other rules
 - A key can't be empty or repeated, and is compared byte for byte. Every row has the header's number
@@ -48,6 +46,8 @@
 - A plan's bytes are those of its parts, and leave out the plan's own file.
 - A plan with no steps clears the ship's plan if it's for the ship's own edition, and is old mail if it's
   for an earlier one.
+- Offices are told apart only by the rows of the ship's edition. If those differ, `accept` says so, even if
+  the plan also has a shortcut that passes over that edition.
 - A refused plan changes nothing aboard, though it may leave a new ship an empty folder.
 - A plan or a request never expires. If the office has dropped one of its parts, it makes that again.
 - Nothing is compressed or signed: the checksums catch damage and mix-ups, but not a forger.

@@ -2,7 +2,7 @@
 import bytes { Bytes }
 import ./editions { Digest, Edition, Table }
 import ./planner { Part, bytes_of, cheapest_route, is_route }
-import ./plans { Plan }
+import ./plans { Plan, fingerprint_of }
 
 // An edition, and the patch that leads to it from the one before.
 pub data Sealed { digest: Digest, patch: Part }
@@ -63,12 +63,25 @@ pub fn Catalog.plan(self, held: Size) -> Plan {
     if is_route(other, @kept(), held, @latest()) { bytes_of(result.steps) <= bytes_of(other) }
   }
 
+  // However late it comes, it tells each of this office's editions from another's.
+  claim every aboard: Edition {
+    if held <= aboard.number <= @latest() {
+      own = @edition(aboard.number)
+      if result.contradicts(aboard) {
+        aboard != own
+      } else {
+        fingerprint_of(aboard.digest) == fingerprint_of(own.digest)
+      }
+    }
+  }
+
   kept = @kept()
 
   // There's a route, since the sealed patches alone are one.
   prove is_route(@sealed[held..].map(sealed => sealed.patch), kept, held, @latest())
   steps = cheapest_route(kept, held, @latest()) else panic("every sealed patch is kept")
-  Plan { start: @edition(held), steps }
+  fingerprints = @sealed[held..].map(sealed => fingerprint_of(sealed.digest))
+  Plan { start: @edition(held), steps, fingerprints }
 }
 
 pub fn Catalog.seal(edit self, digest: Digest, patch: Part) {

@@ -1,3 +1,5 @@
+import ./checked
+
 fn part(from: Size, to: Size, size: Size) -> Part { Part { from, to, size, checksum: [0; 32] } }
 
 fn with_four_editions(allowance: Size) -> Catalog {
@@ -19,4 +21,17 @@ test "a shortcut that turns out too large is left out, and the choice isn't call
   catalog.keep(part(0, 4, 300), [part(1, 3, 90), part(1, 4, 61), part(2, 4, 60)], true)
   expect catalog.shortcuts == [part(1, 3, 90), part(2, 4, 60)]
   expect not catalog.is_best_choice
+}
+
+data EarlierPlan is Bytes { start: Edition, steps: List<Part> }
+
+test "fingerprints add at most 64 bytes to a plan's file, plus 16 for each edition that it spans" {
+  var catalog = with_four_editions(0)
+  spanned = each(0, 1, 30, 3000)
+  for from in 4..4 + spanned { catalog.seal([255; 32], part(from, from + 1, 100)) }
+
+  plan = catalog.plan(4)
+  earlier = checked.wrap(bytes.encode(EarlierPlan { start: plan.start, steps: plan.steps }))
+  expect plan.encode().size <= earlier.size + 64 + 16 * spanned
+  expect Plan.decode(plan.encode()) == plan
 }

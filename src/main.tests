@@ -1759,15 +1759,24 @@ test "a late plan is refused if its shortcut passes over the ship's edition" wit
   })
 }
 
-test "another office's late plan is stopped by its patch" with scenarios {
+fn seal_at_rival(csv: Str) {
+  write_file("rival.csv", csv)
+  _ = ok("office rival seal rival.csv")
+}
+
+// The rival's `plan 3` in the next test, as a release before fingerprints wrote it.
+const earlier_plan =
+  "gvRhAZ2Cdmv5rANYIP0ZGtUo14m5lzfVZ89vwysIj5b7s06V+Y7wX1LbwZ+7ogRhCrgVh6v8+gQDWCA6zZiisxWO"
+    + "+gCeSvHLRp5xsVN7Yu076tL8omsZCmFenhhpBQRYIJ2BAUKAvage13zpyh657590ezvC6Qgmqlwgt+zNuEZDGGnz"
+    + "zAMYrPToXXwaaRA6uxZWjJ0kKAa7U+IL9WrnM4pFSA=="
+
+test "an earlier release's late plan from another office is taken, and stopped by its patch"
+    with scenarios {
   with_ship_under_way(() => {
     _ = ok("office rival init --allowance 0")
-    for edition in 1..=5 {
-      write_file("rival.csv", long_table(10 + edition))
-      _ = ok("office rival seal rival.csv")
-    }
+    for edition in 1..=5 { seal_at_rival(long_table(10 + edition)) }
 
-    _ = ok("office rival plan 3 --out theirs")
+    write_file("theirs", codec.from_base64(earlier_plan) else panic("it's base64"))
     _ = ok("ship kwai accept theirs")
     expect run_command("ship kwai fetch shore")
       == refused("this office doesn't have the plan's patch 4 to 5")
@@ -1775,11 +1784,6 @@ test "another office's late plan is stopped by its patch" with scenarios {
     expect run_command("ship kwai apply") == refused("the patch 4 to 5 is for another edition")
     expect ok("ship kwai export") == long_table(4)
   })
-}
-
-fn seal_at_rival(csv: Str) {
-  write_file("rival.csv", csv)
-  _ = ok("office rival seal rival.csv")
 }
 
 test "another office's late plan is refused, and so is a rebuilt office's" with scenarios {

@@ -1,13 +1,32 @@
 // A download plan, as the office sends it to a ship.
 import bytes { Bytes }
 import ./checked
-import ./editions { Edition }
+import ./editions { Digest, Edition }
 import ./planner { Part, total_size }
 
-// Only a ship that holds `start` can follow it.
-pub data Plan { start: Edition, steps: List<Part> }
+// The start of an edition's digest. With its length, it takes 16 bytes of a plan's file.
+pub type Fingerprint = [u8; 15]
+
+pub fn fingerprint_of(digest: Digest) -> Fingerprint {
+  claim result[..] == digest[..15]
+
+  var fingerprint: Fingerprint = [0; 15]
+  for at in 0..fingerprint.size { fingerprint[at] = digest[at] }
+  fingerprint
+}
+
+// The ship may be past `start` by the time that the plan comes, so it has a fingerprint of each
+// edition after that, up to its end. An earlier release's plan has none.
+pub data Plan { start: Edition, steps: List<Part>, fingerprints: List<Fingerprint> = [] }
 
 pub Plan is Bytes { is_saved = true }
+
+// Whether the plan shows that its office has other rows under this edition's number.
+pub fn Plan.contradicts(self, edition: Edition) -> Bool {
+  if edition.number == @start.number { return edition != @start }
+  @fingerprints.get(edition.number - @start.number - 1) is some(theirs)
+    and theirs != fingerprint_of(edition.digest)
+}
 
 pub fn Plan.encode(self) -> List<u8> { checked.wrap(bytes.encode(self)) }
 

@@ -75,12 +75,12 @@ pub fn Ship.accept(edit self, plan: Plan) -> List<Part> {
 
   // It takes a plan for its own edition, or a late one that it can join. Any other changes nothing
   // aboard, and is refused unless it's old mail.
-  claim if plan.start == own or (is_late and can_join) {
+  claim if plan.start == own or (is_late and can_join and not plan.contradicts(own)) {
     Ship.save called and succeeds == (Ship.save returned _)
   } else {
     Ship.save never called
       and @state.steps == old @state.steps
-      and succeeds == (is_late and ahead.is_empty())
+      and succeeds == (is_late and ahead.is_empty() and not plan.contradicts(own))
   }
 
   claim never uses files except [Ship.save]
@@ -104,15 +104,15 @@ pub fn Ship.accept(edit self, plan: Plan) -> List<Part> {
   }
 
   held = @state.held.edition
+  if plan.contradicts(held) {
+    fail error.other("the plan is for another office's edition {held.number}")
+  }
+
   if plan.start.number < held.number { return @accept_late(plan) }
   if plan.start.number > held.number {
     fail error.other(
       "the plan is for edition {plan.start.number}, but this ship holds {held.number}"
     )
-  }
-
-  if plan.start != held {
-    fail error.other("the plan is for another office's edition {held.number}")
   }
 
   @state.steps = plan.steps
