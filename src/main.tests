@@ -1741,6 +1741,39 @@ test "old mail leaves the ship its plan and its downloads" with scenarios {
   })
 }
 
+test "a new ship keeps its download when an older plan comes" with scenarios {
+  scenarios.run(main, autostart: false, () => {
+    _ = ok("office shore init --allowance 0")
+    seal(calm)
+    expect ok("office shore plan 0 --out older")
+      == "edition 0 to 1: 170 bytes in 1 step\n  full copy of 1: 170 bytes\n"
+    seal(after)
+    accept_plan("kwai", 0)
+
+    status = "holds edition 0, with 1 step left to edition 2 and 120 of 170 bytes fetched\n"
+    expect ok("ship kwai fetch shore --max-bytes 120") == "fetched 120 bytes\n{status}"
+    expect ok("ship kwai accept older") == status
+  })
+}
+
+test "a plan that ends before the ship's is old mail, even with no steps" with scenarios {
+  with_office(() => {
+    accept_plan("kwai", 0)
+    finish_plan("kwai")
+    _ = ok("office shore plan 2 --out no-steps")
+    seal(long_table(3))
+    _ = ok("office shore plan 0 --out full-copy")
+    for edition in 4..=5 { seal(long_table(edition)) }
+    accept_plan("kwai", 2)
+    _ = ok("ship kwai fetch shore")
+
+    (aboard, status) = (back_up("kwai"), ok("ship kwai status"))
+    expect ok("ship kwai accept {each("full-copy", "no-steps")}") == status
+    expect back_up("kwai") == aboard
+    expect ok("ship kwai apply").ends_with("holds edition 5, with no steps left\n")
+  })
+}
+
 test "a late plan is refused if its shortcut passes over the ship's edition" with scenarios {
   with_fleet(() => {
     _ = ok("office shore plan 3 --out late")
