@@ -1933,7 +1933,11 @@ fn Follower.check_accept(edit self, file: Str) {
     return
   }
 
-  if plan.start.number == @held or not left.is_empty() { @steps = left }
+  (its_end, own_end) = (
+    plan.steps.last()?.to else plan.start.number,
+    @steps.last().map(step => Int(step.0.to)) else @held,
+  )
+  if its_end >= own_end { @steps = left }
   expect outcome == CommandResult { exit_code: 0, stdout: skipped + @status() }
   expect bytes_aboard("kwai") == @steps.sum(step => step.1)
 }

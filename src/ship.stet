@@ -13,7 +13,7 @@ import ./downloads { Downloads, piece_size }
 import ./editions { Patch, Table }
 import ./office
 import ./parcels { Parcel }
-import ./planner { Part }
+import ./planner { Part, reached }
 import ./plans { Plan }
 import ./requests { Request, Wanted }
 import ./runs { are_apart, size_of }
@@ -94,6 +94,13 @@ pub fn Ship.accept(edit self, plan: Plan) -> List<Part> {
   // A late plan gives the ship no step that leads back, or that it was told had been skipped.
   claim if succeeds and is_late and Ship.save called {
     every step in @state.steps { step.to > own.number and not result.has(step) }
+  }
+
+  // A plan that ends before the ship's own costs it no step and no byte.
+  claim if reached(plan.start.number, plan.steps) < reached(own.number, old @state.steps) {
+    Ship.save never called
+      and @state.steps == old @state.steps
+      and identical(@downloads, old @downloads)
   }
 
   // Whatever had arrived of the steps left is still there.
