@@ -28,6 +28,7 @@
 15. No restore makes my office publish rows that were never sealed.
 16. No plan gives my ship steps unless it holds that office's own edition, except a late one that was
     written before plans had fingerprints.
+17. A plan that ends before mine takes away no bytes that I was told had arrived.
 
 ## Other rules
 - A key can't be empty or repeated, and is compared byte for byte. Every row has the header's number
@@ -44,8 +45,6 @@
 - The allowance covers only shortcuts. Every sealed patch and a full copy of the latest edition are
   always kept, even with an allowance of 0. Older full copies aren't.
 - A plan's bytes are those of its parts, and leave out the plan's own file.
-- A plan with no steps clears the ship's plan if it's for the ship's own edition, and is old mail if it's
-  for an earlier one.
 - Offices are told apart only by the rows of the ship's edition. If those differ, `accept` says so, even if
   the plan also has a shortcut that passes over that edition.
 - A refused plan changes nothing aboard, though it may leave a new ship an empty folder.

@@ -1774,6 +1774,24 @@ test "a plan that ends before the ship's is old mail, even with no steps" with s
   })
 }
 
+test "an older late plan skips just the steps that are past, unless it's refused" with scenarios {
+  with_ship_under_way(() => {
+    _ = ok("office shore report kwai 3")
+    _ = ok("office shore plan 3 --out shortcut")
+    seal(long_table(6))
+    _ = ok("office shore plan 4 --out newer")
+    status = ok("ship kwai accept newer")
+    expect status.ends_with(" to edition 6 and 45 of 210 bytes fetched\n")
+
+    aboard = back_up("kwai")
+    expect ok("ship kwai accept plan") == "skipped patch 3 to 4\n{status}"
+    expect run_command("ship kwai accept shortcut") == refused(
+      "the plan is for edition 3, but this ship holds 4, and can't use its shortcut 3 to 5"
+    )
+    expect back_up("kwai") == aboard
+  })
+}
+
 test "a late plan is refused if its shortcut passes over the ship's edition" with scenarios {
   with_fleet(() => {
     _ = ok("office shore plan 3 --out late")

@@ -21,6 +21,9 @@ pub data Plan { start: Edition, steps: List<Part>, fingerprints: List<Fingerprin
 
 pub Plan is Bytes { is_saved = true }
 
+// The edition that it leads to. One with no steps ends where it starts.
+pub fn Plan.end(self) -> Size { @steps.last()?.to else @start.number }
+
 // Whether the plan shows that its office has other rows under this edition's number.
 pub fn Plan.contradicts(self, edition: Edition) -> Bool {
   if edition.number == @start.number { return edition != @start }

@@ -65,22 +65,22 @@ fn Ship.save(edit self) {
   @downloads.keep_only(@state.steps)
 }
 
-// The plan takes the place of any earlier one, unless it's old mail. Returns the steps that were
-// skipped because it came late.
+// The plan takes the place of the ship's, unless it's old mail. Returns the steps that were skipped
+// because it came late.
 pub fn Ship.accept(edit self, plan: Plan) -> List<Part> {
   spec own = old @state.held.edition
   spec is_late = plan.start.number < own.number
   spec ahead = plan.steps.filter(step => step.to > own.number)
-  spec can_join = ahead.first() is some(next) and (next.from == 0 or next.from == own.number)
+  spec passes_over = ahead.first() is some(next) and next.from != 0 and next.from != own.number
+  spec fits = plan.start == own or (is_late and not plan.contradicts(own) and not passes_over)
+  spec ends_sooner = reached(plan.start.number, plan.steps) < reached(own.number, old @state.steps)
 
-  // It takes a plan for its own edition, or a late one that it can join. Any other changes nothing
-  // aboard, and is refused unless it's old mail.
-  claim if plan.start == own or (is_late and can_join and not plan.contradicts(own)) {
+  // It takes a plan that fits its edition, unless that's old mail. Any other changes nothing
+  // aboard, and is refused if it doesn't fit.
+  claim if fits and not ends_sooner and not (is_late and ahead.is_empty()) {
     Ship.save called and succeeds == (Ship.save returned _)
   } else {
-    Ship.save never called
-      and @state.steps == old @state.steps
-      and succeeds == (is_late and ahead.is_empty() and not plan.contradicts(own))
+    Ship.save never called and @state.steps == old @state.steps and succeeds == fits
   }
 
   claim never uses files except [Ship.save]
@@ -88,7 +88,10 @@ pub fn Ship.accept(edit self, plan: Plan) -> List<Part> {
     ship.state.steps == if is_late { ahead } else { plan.steps }
   }
 
-  claim if succeeds and not is_late { @state.steps == plan.steps and result.is_empty() }
+  claim if succeeds and not is_late {
+    result.is_empty() and (ends_sooner or @state.steps == plan.steps)
+  }
+
   claim if succeeds and is_late { result == plan.steps.filter(step => step.to <= own.number) }
 
   // A late plan gives the ship no step that leads back, or that it was told had been skipped.
@@ -97,7 +100,7 @@ pub fn Ship.accept(edit self, plan: Plan) -> List<Part> {
   }
 
   // A plan that ends before the ship's own costs it no step and no byte.
-  claim if reached(plan.start.number, plan.steps) < reached(own.number, old @state.steps) {
+  claim if ends_sooner {
     Ship.save never called
       and @state.steps == old @state.steps
       and identical(@downloads, old @downloads)
@@ -122,8 +125,7 @@ pub fn Ship.accept(edit self, plan: Plan) -> List<Part> {
     )
   }
 
-  @state.steps = plan.steps
-  @save()
+  @follow(plan.steps, plan.end())
   []
 }
 
@@ -140,9 +142,17 @@ fn Ship.accept_late(edit self, plan: Plan) -> List<Part> {
     )
   }
 
-  @state.steps = left
-  @save()
+  @follow(left, plan.end())
   skipped
+}
+
+// Takes up steps that lead to edition `end`, unless the ship's own go further.
+fn Ship.follow(edit self, take steps: List<Part>, end: Size) {
+  own_end = @state.steps.last()?.to else @state.held.edition.number
+  if end < own_end { return }
+
+  @state.steps = steps
+  @save()
 }
 
 pub fn Ship.received(self, part: Part) -> Size { @downloads.received(part) }
