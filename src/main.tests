@@ -1541,6 +1541,21 @@ test "the answer to a request is enough, even if a receive was cut off and then 
   })
 }
 
+test "bytes that have arrived outlast a cut-off accept and a power cut" with scenarios {
+  with_ship(() => {
+    _ = ok("ship kwai fetch shore --max-bytes 10")
+    seal(long_table(6))
+    _ = ok("office shore plan 3 --out newer")
+    send("newer", "post", 999)
+    is_by_mail = each(true, false)
+    _ = simulate(only: [:crash, :error], () => run_command("ship kwai accept newer"))
+    told = if is_by_mail { receive_all("kwai", "post") } else { ok("ship kwai fetch shore") }
+    scenarios.power_loss()
+    _ = ok("ship kwai apply")
+    expect ok("ship kwai export") == long_table(if told.contains("315 of 315") { 6 } else { 5 })
+  })
+}
+
 // How many bytes each parcel carries.
 type Room = Int where 10 <= it <= 120
 
