@@ -1556,6 +1556,25 @@ test "bytes that have arrived outlast a cut-off accept and a power cut" with sce
   })
 }
 
+test "whichever command was cut off, what the next one says has arrived outlasts a power cut"
+    with scenarios {
+  with_ship(() => {
+    _ = ok("ship kwai fetch shore --max-bytes 110")
+    send("plan", "post", 200)
+    _ = ok("office shore plan 3 --out older")
+    seal(long_table(6))
+    _ = ok("office shore plan 3 --out plan")
+
+    cut_off = each(ShipCommand.accept, :fetch, :receive, :apply)
+    next =
+      each("status", "accept older", "fetch shore --max-bytes 0", "receive post/1.parcel", "apply")
+    _ = simulate(only: [:crash, :error], () => run_command(cut_off.arguments))
+    told = ok("ship kwai {next}")
+    scenarios.power_loss()
+    expect told.ends_with(ok("ship kwai status"))
+  })
+}
+
 // How many bytes each parcel carries.
 type Room = Int where 10 <= it <= 120
 
