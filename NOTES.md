@@ -28,7 +28,7 @@
 15. No restore makes my office publish rows that were never sealed.
 16. No plan gives my ship steps unless it holds that office's own edition, except a late one that was
     written before plans had fingerprints.
-17. A plan that ends before mine takes away no bytes that I was told had arrived.
+17. Neither a plan that ends before mine nor a power cut takes away bytes that I was told had arrived.
 
 ## Other rules
 - A key can't be empty or repeated, and is compared byte for byte. Every row has the header's number
@@ -82,5 +82,6 @@
   goes at the office's next change or the ship's next `accept` or `apply`, unless the plan has that
   piece's part. Then it counts as arrived, and if it's damaged, its step is thrown away once more.
   Accepting old mail removes nothing.
+- Every command of a ship but `export` first syncs its folder, and fails if the disk can't do that.
 - Commands on the same folder take turns, except that a ship's `export` never waits, and a `fetch` or
   a `send` gives up its turn at the office before it reads a part.

@@ -106,7 +106,6 @@ pub fn Downloads.fill_from(edit self, parcel: Parcel) -> Int {
   size_of(gaps)
 }
 
-// A run that was cut off may have left its last piece visible, but not yet on the disk.
 pub fn Downloads.sync(self) { io.sync(@folder) }
 
 // Returns a part that has all arrived. If it's damaged, it's thrown away, to be fetched again.

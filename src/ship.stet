@@ -25,10 +25,18 @@ State is Bytes { is_saved = true }
 // Other commands wait for an open ship.
 pub type Ship { folder: Path, pub readonly state: State, downloads: Downloads, lock: io.Lock }
 
+// A run that was cut off may have left its plan or its last piece visible, but not yet on the disk.
+// No command may report those, or build on them, while a power cut could still take them away.
+fn Ship.new(folder: Path, take state: State, take lock: io.Lock) -> Ship {
+  downloads = Downloads.open("{folder}/downloads")
+  downloads.sync()
+  io.sync(folder)
+  Ship { folder, state, downloads, lock }
+}
+
 pub fn open(folder: Path) -> Ship {
   lock = io.lock("{folder}/")
-  state = read_state(folder)
-  Ship { folder, state, downloads: Downloads.open("{folder}/downloads"), lock }
+  Ship(folder, read_state(folder), lock)
 }
 
 // This takes no lock, so the crew can read the table during a long download.
@@ -48,7 +56,7 @@ pub fn open_or_start(folder: Path) -> Ship {
     State { held: Table.empty(), steps: [] }
   }
 
-  Ship { folder, state, downloads: Downloads.open("{folder}/downloads"), lock }
+  Ship(folder, state, lock)
 }
 
 fn load(folder: Path) -> State? {
@@ -226,8 +234,6 @@ pub fn Ship.check_downloads(edit self, edit problems: List<LogLine>) {
     if @downloads.received(step) < step.size { continue }
     _ = @downloads.verified(step) catch e { problems.push("{e}") }
   }
-
-  @downloads.sync()
 }
 
 pub fn Ship.request(self) -> Request {
@@ -243,8 +249,6 @@ pub fn Ship.request(self) -> Request {
     every step in result.wanted { are_apart(step.gaps) }
   }
 
-  // A byte that isn't asked for mustn't be one that a power cut could still take away.
-  @downloads.sync()
   steps = @state.steps.map(part => Wanted { part, gaps: @downloads.gaps(part) })
   Request { wanted: steps.filter(step => not step.gaps.is_empty()) }
 }
