@@ -1,5 +1,6 @@
 // These tests run the real main on a simulated machine.
 import codec
+import file_details
 import server/scenarios {
   CommandResult, check_all_or_nothing, check_concurrent, read_file_bytes, remove_file, run_command,
   write_file,
@@ -696,6 +697,16 @@ test "the next change mends a shortcut or a full copy that's damaged or lost" wi
     if each(true, false) { damage(path) } else { remove_file(path) }
     _ = ok("office shore report kwai 3")
     expect intact is not none and read_file_bytes(path) == intact
+  })
+}
+
+test "a report mends a full copy that can't be read" with scenarios {
+  with_office(() => {
+    intact = read_file_bytes(path_of(0, 2))
+    damage(path_of(0, 2))
+    file_details.chmod("shore/parts/0-2.patch", each(0, 0o200))
+    expect ok("office shore report Kwai 1") == "Kwai holds edition 1\n"
+    expect io.read("shore/parts/0-2.patch") == intact
   })
 }
 
