@@ -710,6 +710,38 @@ test "a report mends a full copy that can't be read" with scenarios {
   })
 }
 
+test "every change mends a shortcut or a full copy that it may not read" with scenarios {
+  with_fleet(() => {
+    path: Path = "shore/parts/{each("3-6", "0-6")}.patch"
+    intact = io.read(path)
+    file_details.chmod(path, 0)
+    _ = ok("office shore {each("seal next.csv", "report kwai 3", "retire aranui", "allow 999")}")
+    expect io.read(path) == intact
+  })
+}
+
+test "whichever call fails, no change is stopped by a sound shortcut or full copy" with scenarios {
+  with_fleet(() => {
+    intact = back_up_office()
+    var calls = 0
+    loop {
+      scenarios.main_host().edit_disk(disk => disk.failing_calls = [calls])
+      outcome = run_command("office shore report kwai 3")
+      if not scenarios.main_host()
+          .edit_disk(disk => replace(edit disk.failing_calls, []))
+          .is_empty() {
+        break
+      }
+
+      expect not ["0-6", "3-6", "4-6"].any(span => outcome.stderr.contains("{span}.patch"))
+      expect intact.all((path, contents) => read_file_bytes(path) == contents)
+      calls += 1
+    }
+
+    expect calls > intact.size  // It has tried at least a call for each file.
+  })
+}
+
 test "whatever fails while the shortcuts change, the catalog has all of its parts" with scenarios {
   with_fleet(() => {
     write_file("next.csv", long_table(6))
