@@ -67,9 +67,9 @@
 - When `receive` throws a step away, it names the step and still prints its output. Its count includes the
   new bytes that went with the step, and the status line doesn't. The same parcels can be received again.
 - A skipped parcel isn't kept, so it has to be received again once a plan has its part.
-- The office's next change mends a damaged shortcut or full copy. A damaged sealed patch or catalog
-  stops every change until it's restored from a backup. A ship whose table is damaged starts again in
-  an empty folder.
+- The office's next change mends a damaged or unreadable shortcut or full copy. If its permissions forbade
+  reading, it gets those of a new file. A damaged sealed patch or catalog stops every change until it's
+  restored from a backup. A ship whose table is damaged starts again in an empty folder.
 - If a restored catalog lacks later editions, the next change takes them back from their patches, and
   other commands refuse until then. The allowance and the ships' reports are the backup's. If a patch
   doesn't give the rows that were sealed, the change fails, names the earliest such patch, and writes nothing.

@@ -414,6 +414,10 @@ fn Office.write_part(self, patch: Patch, listed: [Part] = []) -> Part {
       and span.to == patch.to.number
   }
 
+  claim before Office.replace_file(_, span, contents) {
+    contents == patch.encode() and span.from == patch.from.number and span.to == patch.to.number
+  }
+
   // The entry has the size and the checksum of the patch's bytes, and its file holds them.
   claim if succeeds {
     contents = patch.encode()
@@ -421,6 +425,7 @@ fn Office.write_part(self, patch: Patch, listed: [Part] = []) -> Part {
     result.size == contents.size
       and result.checksum == sha256.sha256(contents)
       and (io.save(path, contents, true) returned _
+        or Office.replace_file returned _
         or (listed.has(result)
           and any io.read(from, _) returned found { from == path and found == contents }))
   }
@@ -428,7 +433,8 @@ fn Office.write_part(self, patch: Patch, listed: [Part] = []) -> Part {
   contents = patch.encode()
   part = part_of(patch, contents)
   if not (listed.has(part) and @file_holds(part, contents)) {
-    io.save(path_of(@folder, part.span()), contents)
+    path = path_of(@folder, part.span())
+    if is_forbidden(path) { @replace_file(part.span(), contents) } else { io.save(path, contents) }
   }
 
   part
@@ -445,12 +451,24 @@ fn part_of(patch: Patch, contents: [u8]) -> Part {
 
 spec fn was_written(part: Part) -> Bool { Office.write_part returned part }
 
+// A file that can't be read is as good as damaged, whatever the reason.
 fn Office.file_holds(self, part: Part, contents: [u8]) -> Bool {
-  saved = io.read(path_of(@folder, part.span())) catch io.Error { reason: :missing, .. } {
-    return false
-  }
-
+  saved = io.read(path_of(@folder, part.span())) catch _ { return false }
   saved == contents
+}
+
+fn is_forbidden(path: Path) -> Bool {
+  _ = io.open(path) catch e { return e.reason is :denied }
+  false
+}
+
+// Like `io.save`, which would refuse a forbidden file, or give the new one the same permissions.
+fn Office.replace_file(self, span: Span, contents: [u8]) {
+  parts = io.Folder.open_to_edit("{@folder}/parts")
+  options = file_changes.SaveOptions { mode: 0o666, overwrite: :any_file }
+  file_changes.save_many(
+    (edit batch) => batch.stage(parts, file_name(span), options, add => add(contents))
+  )
 }
 
 fn Office.remove_unlisted_parts(self) {
