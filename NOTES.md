@@ -1,9 +1,7 @@
 # Notes
 
 ## Open questions
-- **What if a late plan's shortcut passes over the ship's edition,** as 1 to 3 does for a ship that holds 2?
-  The ticket would have it fetched and applied, but rule 2 forbids applying it, so the ship would give up
-  its plan and downloads for a step that it can't use. `accept` refuses that plan, and names the shortcut.
+None.
 
 ## Rules that must always hold
 1. A shortcut gives me exactly the rows that its patches would have given me in order, and has no

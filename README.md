@@ -94,11 +94,63 @@ ends at or before the ship's edition, and names it:
     skipped patch 3 to 4
     holds edition 4, with 2 steps left to edition 6 and 45 of 210 bytes fetched
 
-The other steps become the ship's plan, even if the one it had went further, and keep whatever has arrived
-of them. If there are none, the plan is old mail, and the ship keeps its plan and all of its downloads.
+The other steps become the ship's plan, and keep whatever has arrived of them. If there are none, the plan is
+old mail, and the ship keeps its plan and all of its downloads. So is any plan that ends before the one that
+the ship is following, even if it isn't late. One with no steps ends where it starts. A plan that goes as far
+or further does replace the ship's, and downloads that it has no use for are removed.
 
-A late plan is refused if it has a shortcut that passes over the ship's edition, as 1 to 3 does for a ship
-that holds 2, since the ship could never apply it. So is a damaged plan, or one for a later edition.
+These are refused, and change nothing, even if they'd be old mail:
+
+- a plan that reaches the ship's edition, from an office that has other rows under that number
+- a late plan with a shortcut that passes over the ship's edition, as 1 to 3 does for a ship that holds 2,
+  since the ship could never apply it
+- a damaged plan, or one for a later edition
+
+For the first, a plan carries a fingerprint of each edition that it spans, which takes 16 bytes of its file.
+Only the rows of the ship's edition are compared, so a new ship takes any office's plan. A late plan isn't
+checked if it ends before the ship's edition, or if a release before fingerprints wrote it. Such a release
+takes a new plan for a damaged one, so **upgrade the ships before the office.**
+
+## Restoring a backup
+
+Copy the backup over the office's folder, and remove nothing. The folder's highest `latest-N` file says which
+editions were sealed, and the next `seal`, `report`, `retire` or `allow` takes back those that the backup lacks.
+
+A backup can hold the patch of a seal that failed, and put it in the real one's place. The change then exits
+with 1, names that patch, and writes nothing. Put the real one back from a later backup. Or make it again: in
+a separate copy of the backup, seal the real table, and copy that patch over. Rarely, the backup's catalog
+lists such a draft too. The office then refuses that catalog, and needs one from another backup.
+
+An earlier release left `latest-N` empty, and the next change or `plan` fills it. Until then, a restored patch
+is only compared with the next one, or the last with the full copy. That misses a draft if the full copy is the
+draft's too, or is damaged or gone, and it can blame a sound patch for a fault in the part that it's compared
+with. If `latest-N` is damaged when a restore needs it, the office names it, and emptying it gives this weaker
+check. A catalog's own editions aren't checked while that file is empty or damaged.
+
+### If the office has lost editions
+
+An office that's rebuilt from a backup alone can't know of later editions, and gives their numbers to other
+rows. A ship that holds a lost edition takes the office's plans for old mail until they reach that number, and
+then refuses them. One that's on its way to a lost edition can't get its parts, and takes every plan that
+ends sooner for old mail. Either starts again in an empty folder, and can `export` from the old one meanwhile:
+
+    catchup office shore plan 0 --out plan
+    catchup ship kwai-again accept plan
+
+Then fetch or receive it, apply it, and `report` the ship's new edition.
+
+## Files and failing disks
+
+- **`--out` of `plan` and `request` replaces any file outside the command's own folder,** even another
+  office's patch or another ship's table.
+- `plan` needs room on the disk, even without `--out`, since it saves the catalog again. So does every
+  change, even `allow 0`.
+- A change writes a damaged or unreadable shortcut or full copy again, if the disk lets it. It can't mend a
+  sealed patch, and edition 1's full copy is one.
+- A ship syncs its plan and its downloads before it reports or uses them, so what it says has arrived
+  outlasts a power cut, even if an earlier command was killed or failed. That trusts a folder's sync that
+  succeeds, even after one that failed. An `accept` that was cut off can still be undone by a power cut that
+  comes before the ship's next command, other than `export`.
 
 ## What a fetch reads
 
@@ -140,7 +192,8 @@ through all of the part's pieces for each, so its time grows faster than their n
 The proofs are about one run of a command, so they don't cover a crash, or another program that changes
 the folder. Several rules rest on these jobs, which are only tested:
 
-- writing a catalog, a ship's table or a parcel to its file, and reading the first two back
+- writing a catalog, `latest-N`, a ship's table or a parcel to its file, and reading the first three back
+- replacing a part's file whose permissions forbid reading it
 - working out an edition's digest, and comparing a part with its checksum
 - keeping a ship's downloads on its disk. The proofs go by the ship's list of the bytes that have arrived.
   They don't show that its files match that list, or that `fetch` and `receive` throw away only damaged steps.
@@ -156,16 +209,17 @@ The rules:
   both number and SHA-256 digest. A full copy has no such check: it replaces any table, even one from
   another office. A ship's table changes only by a patch or a full copy. That a sound patch for
   the right edition is always applied is only tested.
-- **Accepting.** A ship takes all of a plan for the very edition that it holds. Of a late plan, it skips
-  the steps that end at or before its edition. It takes the rest if they begin at that edition or with a
-  full copy. If none are left, `accept` succeeds and changes no file. Any other plan is refused, with no
-  file changed. Accepting keeps whatever has arrived of the steps left. A late plan is judged by edition
-  numbers alone, so another office's is taken too. That a step gives the edition that the plan says, and
-  the printed lines, are only tested.
+- **Accepting.** A plan fits a ship if it's for the very edition that the ship holds. A late one fits unless
+  its fingerprint of that edition differs from the ship's, or its next step passes over that edition. Any
+  other is refused, with no file changed. The ship skips the steps that end at or before its edition, and
+  takes the rest, with whatever has arrived of them. But if the plan ends before the ship's own, or is late
+  and has no steps left, `accept` succeeds and changes no file. That a step gives the edition that the plan
+  says, and the printed lines, are only tested.
 - **Plans.** The catalog has a plan from every edition, unless a route would pass 2^56 bytes. The plan
   leads to the latest edition by parts in the catalog, and no other way through its patches, shortcuts
   and full copies has fewer bytes. Each part enters the catalog with the size and checksum of the bytes
-  that were written to its file, or found there already. Printing and saving the plan is only tested.
+  that were written to its file, or found there already. A plan tells each edition that it spans from any
+  whose digest differs in its first 15 bytes. Printing, saving and reading the plan are only tested.
 - **The allowance.** The shortcuts that the catalog lists never take more than the allowance. They're
   chosen by predicted sizes, and all of them are kept if those are right. The predictions, and removing
   the old shortcuts' files, are only tested.
@@ -175,9 +229,9 @@ The rules:
   tested.
 - **Sealed editions.** No command alters or drops an edition that the catalog lists, or writes a later
   seal or a shortcut over its patch. A part's file is removed only after a catalog that doesn't list it
-  has been saved. No catalog is saved that ends before the edition which the folder marks as its latest.
-  Keeping that mark, and keeping `plan --out` out of the office's folder, are only tested. That the right
-  editions come back after a backup is restored isn't proved, and REVIEWS.md has a case where they don't.
+  has been saved. No catalog is saved that ends before the edition which the folder marks as its latest,
+  or that gives an edition another digest than was read from that mark. Keeping the mark, naming the wrong
+  patch, restoring under an empty mark, and keeping `plan --out` out of the office's folder are only tested.
 - **Downloads.** A fetch saves no byte of a part unless the whole part has been checked against the
   plan's size and checksum, and the byte is in its place. That check is made on every fetch. A fetch
   saves at most 64 KiB at a time, and no more once a save has failed. It changes no files but the ship's
@@ -199,8 +253,8 @@ The rules:
 
 - Every catalog, plan, request, parcel, part and ship's table matches its checksum before it's used. That
   includes a dropped or damaged part that's made again for a ship. A patch that a restored catalog lacks
-  has no checksum left. It's checked only to start from the edition before, and to give the rows that it
-  names itself, so one that was left by a failed seal can pass.
+  has no checksum left. It's checked to start from the edition before, and to give rows with the digest
+  that `latest-N` has, unless that file is empty.
 - After each step, the ship's rows have the digest of the edition that the patch names.
 - Each chosen shortcut fits by its real size. If a prediction was ever too low, the office would leave
   that shortcut out and say "the best choice found", and the seal would go ahead.
@@ -214,7 +268,9 @@ The rules:
   10% of the least download in 476 of 480 cases, and 44% over at worst. It has no guarantee on others.
   That choosing never panics is only tested too.
 - **Crashes and resuming.** Both sides are tested against kills, power cuts and a failing disk at each
-  file operation, and with two commands at once.
+  file operation, and with two commands at once. After a ship's command is cut off, the next one's status
+  line is still true after a power cut.
+- **Mending.** Each kind of change mends an unreadable shortcut or full copy.
 - **Fetching from a damaged office.** With generated damage to any of the office's parts, a fresh,
   resumed or limited fetch does what it does at a healthy office, or else names the sealed patch in its
   way. The ship loses nothing, and the office's folder stays as it was.
