@@ -9,47 +9,11 @@ import ./helpers { Sample }
 import ./parcels { Parcel }
 import ./planner { Part, total_size }
 import ./plans { Plan }
-
-const calm = "port,agent,note\nApia,Tui,berth 2\nNiue,Sione,lighters only\nSuva,Ana,call ahead\n"
-const storm = "port,agent,note\nApia,Tui,closed\nSuva,Ana,closed\n"
-const after = "port,agent,note\nApia,Tui,berth 3\nNiue,Sione,lighters only\nSuva,Ana,call ahead\n"
-
-// Runs a command that has to succeed, and returns what it prints.
-fn ok(arguments: Str) -> Text {
-  outcome = run_command(arguments)
-  expect outcome.stderr == "" and outcome.exit_code == 0
-  outcome.stdout
-}
-
-fn refused(message: Str) -> CommandResult {
-  CommandResult { exit_code: 1, stderr: "catchup: {message}\n" }
-}
-
-fn damage(path: Str) {
-  var contents = read_file_bytes(path) else panic("{path} is missing")
-  contents[contents.size / 2] ^= 1
-  write_file(path, contents)
-}
-
-// Returns the names of a folder's files, hidden ones too.
-fn files_in(folder: Str) -> List<Text> {
-  paths = scenarios.main_host().edit_disk(disk => disk.files.keys())
-  paths.filter_map(path => path.strip_prefix("{folder}/").map(name => "{name}")).sorted()
-}
-
-fn pieces_aboard(ship: Str) -> List<Text> {
-  files_in("{ship}/downloads").filter(name => name.ends_with(".piece"))
-}
-
-// Starts with an office that has sealed `calm` and then `storm`.
-fn with_office(scene: fn()) {
-  files = [("calm.csv", calm.bytes), ("storm.csv", storm.bytes), ("after.csv", after.bytes)]
-  scenarios.run(main, autostart: false, files: files, () => {
-    _ = ok("office shore init --allowance 1000")
-    _ = ok("office shore seal calm.csv")
-    _ = ok("office shore seal storm.csv")
-    scene()
-  })
+import ./scenarios/harness {
+  Harm, ShipCommand, accept_plan, after, back_up, back_up_office, bytes_aboard, calm, damage,
+  draft_table, files_in, finish_plan, finishes, harm, large_table, least_bytes_on_disk, long_table,
+  ok, parcels_in, path_of, pieces_aboard, planned_bytes, receive_all, refused, restore, runs_in,
+  seal, seal_at_rival, send, ship_reads, status_with, storm, with_fleet, with_office, with_ship,
 }
 
 test "every sealed edition can be read back" with scenarios {
@@ -308,44 +272,6 @@ test "whatever fails, the office's change is made whole or not at all" with scen
   )
 }
 
-// A table that's large beside its patches, in which each edition changes one note.
-fn long_table(edition: Int) -> Text {
-  var text = "port,note\n"
-  for port in 10..40 {
-    text.add("port {port},{if port < 10 + edition { "changed" } else { "as it was" }}\n")
-  }
-
-  text
-}
-
-fn seal(csv: Str) {
-  write_file("next.csv", csv)
-  _ = ok("office shore seal next.csv")
-}
-
-fn accept_plan(ship: Str, held: Int) {
-  _ = ok("office shore plan {held} --out plan")
-  _ = ok("ship {ship} accept plan")
-}
-
-fn finish_plan(ship: Str) {
-  _ = ok("ship {ship} fetch shore")
-  _ = ok("ship {ship} apply")
-}
-
-// Starts with a ship that holds edition 3, and has accepted a plan of two patches.
-fn with_ship(scene: fn()) {
-  with_office(() => {
-    seal(long_table(3))
-    accept_plan("kwai", 0)
-    finish_plan("kwai")
-    seal(long_table(4))
-    seal(long_table(5))
-    accept_plan("kwai", 3)
-    scene()
-  })
-}
-
 test "a ship catches up a little at a time" with scenarios {
   with_ship(() => {
     expect ok("ship kwai fetch shore --max-bytes 100")
@@ -386,9 +312,6 @@ test "a fetch copies only the bytes that are lacking, earliest first" with scena
     expect ok("ship aranui export") == storm
   })
 }
-
-// A table whose full copy comes in three pieces.
-fn large_table() -> Text { "port,note\nSuva,{"call ahead ".repeat(14_000)}\n" }
 
 test "an interrupted download repeats at most 64 KiB" with scenarios {
   with_office(() => {
@@ -505,8 +428,6 @@ test "a ship notices damage, and folders that aren't what it was told" with scen
   })
 }
 
-const ship_reads: List<Text> = ["ship kwai status", "ship kwai export"]
-
 test "whatever fails, a ship accepts a plan or applies a step whole or not at all" with scenarios {
   with_ship(() => {
     _ = ok("ship kwai fetch shore --max-bytes 150")
@@ -544,16 +465,6 @@ test "whatever fails, a ship holds a whole edition and can carry on" with scenar
   })
 }
 
-table ShipCommand | arguments: Str {
-  accept          | "ship kwai accept plan"
-  fetch           | "ship kwai fetch shore --max-bytes 30"
-  receive         | "ship kwai receive post/4.parcel post/3.parcel"
-  request         | "ship kwai request --out ask"
-  apply           | "ship kwai apply"
-  export          | "ship kwai export"
-  status          | "ship kwai status"
-}
-
 test "the crew can read the table while a download is stuck" with scenarios {
   with_ship(() => {
     scenarios.set_disk_fault(:stalled("shore"))
@@ -563,8 +474,6 @@ test "the crew can read the table while a download is stuck" with scenarios {
     scenarios.set_disk_fault(:ok)
   })
 }
-
-fn finishes(arguments: Str) -> Bool { scenarios.start_command(arguments).wait_for_exit(1m) == 0 }
 
 test "the office goes on working while a download is stuck partway through a part" with scenarios {
   with_office(() => {
@@ -619,22 +528,6 @@ test "two of a ship's commands at once act as if one ran first" (
     _ = ok("ship kwai fetch shore --max-bytes 190")
     send("plan", "post", 200)
     check_concurrent(first.arguments, second.arguments, reads: ship_reads)
-  })
-}
-
-// Starts with ships at editions 3 and 4, of 6. A storm in edition 5 was undone by the next.
-fn with_fleet(scene: fn()) {
-  with_office(() => {
-    for (ship, edition) in [("kwai", 3), ("aranui", 4)] {
-      seal(long_table(edition))
-      accept_plan(ship, 0)
-      finish_plan(ship)
-      _ = ok("office shore report {ship} {edition}")
-    }
-
-    seal(storm)
-    seal(long_table(5))
-    scene()
   })
 }
 
@@ -820,26 +713,6 @@ fn shortcut_bytes_on_disk(latest: Int) -> Int {
   total
 }
 
-// Returns the fewest bytes that take a ship to the latest edition, by the sizes of the files alone.
-fn least_bytes_on_disk(held: Int, latest: Int) -> Int {
-  var least = Map.of_pairs([(held, 0), (0, 0)])
-  for from in 0..latest {
-    spent = copy least.get(from) else continue
-    for to in from + 1..=latest {
-      file = read_file_bytes("shore/parts/{from}-{to}.patch") else continue
-      least[to] = min(least.get(to) else Int.max_value(), spent + file.size)
-    }
-  }
-
-  least[latest]
-}
-
-fn planned_bytes(held: Int) -> Int {
-  _ = ok("office shore plan {held} --out plan")
-  plan = Plan.decode(read_file_bytes("plan") else []) else panic("the plan was saved")
-  plan.steps.sum(step => step.size)
-}
-
 test "in any order of events, each ship holds a sealed edition, and can reach the latest" (
   events: List<Event>,
 ) with scenarios {
@@ -885,13 +758,6 @@ test "in any order of events, each ship holds a sealed edition, and can reach th
 
 type BackupEvent = sealed | reported | backed_up | restored_catalog | restored_every_file
 
-fn back_up(folder: Str) -> Map<Text, List<u8>> {
-  paths = files_in(folder).map(name => "{folder}/{name}")
-  Map.of(paths, path => (path, read_file_bytes(path) else panic("{path} was listed")))
-}
-
-fn back_up_office() -> Map<Text, List<u8>> { back_up("shore") }
-
 test "whichever backup is copied over the office, no edition is lost or numbered twice" (
   events: List<BackupEvent>,
 ) with scenarios {
@@ -933,10 +799,6 @@ test "whatever failed in its seal, an edition that was announced outlasts an old
   })
 }
 
-fn restore(backup: Map<Text, List<u8>>) {
-  for path, contents in backup { write_file(path, contents) }
-}
-
 // Fails to seal a draft, on a disk that has room for its patch but not for its full copy.
 fn fail_to_seal(csv: Str) {
   write_file("draft.csv", csv)
@@ -944,8 +806,6 @@ fn fail_to_seal(csv: Str) {
   expect run_command("office shore seal draft.csv").stderr.ends_with(": the disk is full\n")
   scenarios.main_host().edit_disk(disk => disk.free_bytes = room)
 }
-
-fn draft_table(edition: Int) -> Text { long_table(edition) + "port 99,DRAFT\n" }
 
 fn never_sealed(edition: Int) -> CommandResult {
   refused("\"{path_of(edition - 1, edition)}\" isn't the patch that was sealed")
@@ -1049,7 +909,7 @@ test "a ship doesn't pay for the office's damaged file" with scenarios {
   scenarios.run(main, autostart: false, () => {
     _ = ok("office shore init --allowance 100000")
     for csv in [calm, after] { seal(csv) }
-    for ship in Vessel.all { accept_plan(ship.name, 0) }
+    for ship in ["kwai", "aranui"] { accept_plan(ship, 0) }
 
     write_file("shore/parts/0-2.patch", "x".repeat(170))
     expect ok("ship kwai fetch shore")
@@ -1113,32 +973,12 @@ test "the full copy of edition 1 is a sealed patch, so it can't be made again" w
   })
 }
 
-type Harm = altered(at: u16) | shortened(to: u16) | lengthened | removed
-
-fn harm(path: Str, how: Harm) {
-  var contents = read_file_bytes(path) else panic("{path} is missing")
-  match how {
-    :altered(at) => contents[Int(at) % contents.size] ^= 1
-    :shortened(to) => contents.truncate(Int(to) % contents.size)
-    :lengthened => contents.push(0)
-    :removed => return remove_file(path)
-  }
-
-  write_file(path, contents)
-}
-
-fn path_of(from: Int, to: Int) -> Text { "shore/parts/{from}-{to}.patch" }
-
 // Returns the harmed files that a step can't be fetched without, oldest first.
 fn files_in_the_way(step: Part, harmed: Set<Text>) -> List<Text> {
   own = path_of(step.from, step.to)
   if read_file_bytes(own) is not none and not harmed.has(own) { return [] }
   if step.to == step.from + 1 { return [own] }
   List.filled_by(step.to, from => path_of(from, from + 1)).filter(path => harmed.has(path))
-}
-
-fn bytes_aboard(ship: Str) -> Int {
-  pieces_aboard(ship).sum(name => read_file_bytes("{ship}/downloads/{name}")?.size else 0)
 }
 
 // The allowance that gives each kind of plan from edition 3.
@@ -1212,19 +1052,6 @@ test "whichever of the office's parts are damaged, a ship gets no bad byte and l
     _ = ok("ship kwai apply")
     expect ok("ship kwai export") == long_table(5)
   })
-}
-
-// Returns the parcels that were sent to a folder, in the order of their numbers.
-fn parcels_in(folder: Str) -> List<Parcel> {
-  List.filled_by(files_in(folder).size, at => {
-    file = read_file_bytes("{folder}/{at + 1}.parcel") else panic("they're numbered from 1")
-    Parcel.decode(file) else panic("a parcel is sound when it's sent")
-  })
-}
-
-// Returns the edition that each parcel's part leads to, its offset and how many bytes it carries.
-fn runs_in(folder: Str) -> List<(Int, Int, Int)> {
-  parcels_in(folder).map(parcel => (Int(parcel.part.to), Int(parcel.offset), parcel.contents.size))
 }
 
 test "a plan is sent in step order and then byte order, in parcels that fit" with scenarios {
@@ -1357,19 +1184,6 @@ test "whatever fails, the parcels that send reports survive a power cut" with sc
     scenarios.power_loss()
     if sending.exit_code == 0 { expect runs_in("post") == [(2, 0, 72), (2, 72, 67)] }
   })
-}
-
-fn send(file: Str, folder: Str, max_size: Int) {
-  _ = ok("office shore send {file} --out {folder} --max-size {max_size}")
-}
-
-fn receive_all(ship: Str, folder: Str) -> Text {
-  ok("ship {ship} receive {files_in(folder).map(name => "{folder}/{name}").join(" ")}")
-}
-
-// The status line of the ship that `with_ship` starts with.
-fn status_with(bytes: Int) -> Text {
-  "holds edition 3, with 2 steps left to edition 5 and {bytes} of 210 bytes fetched\n"
 }
 
 test "a ship keeps the bytes that it lacks, beyond a gap or in a later step" with scenarios {
@@ -1885,11 +1699,6 @@ test "a late plan is refused if its shortcut passes over the ship's edition" wit
     expect ok("ship aranui accept late")
       == "skipped shortcut 3 to 6\nholds edition 6, with no steps left\n"
   })
-}
-
-fn seal_at_rival(csv: Str) {
-  write_file("rival.csv", csv)
-  _ = ok("office rival seal rival.csv")
 }
 
 // The rival's `plan 3` in the next test, as a release before fingerprints wrote it.
