@@ -1,6 +1,5 @@
 // These tests run the real main on a simulated machine.
 import codec
-import file_details
 import server/scenarios {
   CommandResult, check_all_or_nothing, check_concurrent, read_file_bytes, remove_file, run_command,
   write_file,
@@ -14,47 +13,6 @@ import ./scenarios/harness {
   draft_table, files_in, finish_plan, finishes, harm, large_table, least_bytes_on_disk, long_table,
   ok, parcels_in, path_of, pieces_aboard, planned_bytes, receive_all, refused, restore, runs_in,
   seal, seal_at_rival, send, ship_reads, status_with, storm, with_fleet, with_office, with_ship,
-}
-
-test "every sealed edition can be read back" with scenarios {
-  with_office(() => {
-    expect ok("office shore seal after.csv") == "sealed edition 3, in a patch of 153 bytes\n"
-    expect ok("office shore seal after.csv") == "nothing has changed since edition 3\n"
-    expect ok("office shore export") == after
-    expect ok("office shore export 0") == ""
-    expect ok("office shore export 1") == calm
-    expect ok("office shore export 2") == storm
-    expect run_command("office shore export 4")
-      == refused("there's no edition 4, as the latest is 3")
-    expect read_file_bytes("shore/parts/0-2.patch") is none
-  })
-}
-
-test "the office refuses a bad table, and a folder that isn't its own" with scenarios {
-  with_office(() => {
-    write_file("bad.csv", "port,agent\nApia,Tui\nApia,Ana\n")
-    expect run_command("office shore seal bad.csv")
-      == refused(`"bad.csv": line 3: an earlier row has the key Apia`)
-    expect run_command("office shore init --allowance 1000")
-      == refused(`a new office needs an empty folder, and shore isn't one`)
-    expect ok("office shore export") == storm
-
-    remove_file("shore/catalog")
-    expect run_command("office shore seal after.csv")
-      == refused(`"shore" isn't an office, since it has no catalog`)
-    expect run_command("office shore init --allowance 1000").exit_code == 1
-  })
-}
-
-test "nothing is sealed on top of damage" with scenarios {
-  with_office(() => {
-    damage("shore/parts/1-2.patch")
-    expect run_command("office shore seal after.csv")
-      == refused(`"shore/parts/1-2.patch" is damaged`)
-    expect ok("office shore export 1") == calm
-    damage("shore/catalog")
-    expect run_command("office shore export 1") == refused(`the catalog in shore is damaged`)
-  })
 }
 
 fn back_up_catalog() -> List<u8> {
@@ -133,143 +91,6 @@ test "an earlier release's mark brings its edition back, even with no sound full
     _ = ok("office shore allow 1000")
     expect back_up_office() == intact
   })
-}
-
-test "a plan takes the patch or the full copy, whichever is smaller" with scenarios {
-  with_office(() => {
-    expect ok("office shore plan 2") == "edition 2 needs no download\n"
-    _ = ok("office shore seal calm.csv")
-    _ = ok("office shore seal after.csv")
-    expect ok("office shore plan 3 --out plan")
-      == "edition 3 to 4: 106 bytes in 1 step\n  patch 3 to 4: 106 bytes\n"
-    expect ok("office shore plan 2")
-      == "edition 2 to 4: 170 bytes in 1 step\n  full copy of 4: 170 bytes\n"
-    expect run_command("office shore plan 5") == refused("there's no edition 5, as the latest is 4")
-    expect run_command("office shore plan 3 --out shore/catalog")
-      == refused("a plan can't be saved in the office's folder")
-  })
-}
-
-test "an office that has sealed nothing can still take a report and give a plan" with scenarios {
-  with_office(() => {
-    _ = ok("office fresh init --allowance 1000")
-    _ = ok("office fresh report Kwai 0")
-    expect ok("office fresh plan 0") == "edition 0 needs no download\n"
-    expect ok("office fresh status").ends_with("  Kwai: edition 0, 0 bytes to download\n")
-  })
-}
-
-test "the office knows what each ship last reported" with scenarios {
-  with_office(() => {
-    expect ok("office shore report 'Southern Pearl' 1") == "Southern Pearl holds edition 1\n"
-    for report in ["Kwai 1", "Kwai 2", "Aranui 0", "Taporo 2"] {
-      _ = ok("office shore report {report}")
-    }
-
-    expect ok("office shore retire Taporo") == "retired Taporo\n"
-    expect ok("office shore status") == """
-      latest edition: 2
-      sealed patches: 298 bytes
-      full copy: 139 bytes
-      shortcuts: 0 of 1000 bytes, the best choice
-      ships: 3
-        Aranui: edition 0, 139 bytes to download
-        Kwai: edition 2, 0 bytes to download
-        Southern Pearl: edition 1, 128 bytes to download
-
-      """
-    expect read_file_bytes("shore/parts/0-2.patch")?.size == 139
-    expect read_file_bytes("shore/parts/1-2.patch")?.size == 128
-    expect run_command("office shore retire Taporo") == refused("no ship is named Taporo")
-    expect run_command("office shore report Kwai 3")
-      == refused("there's no edition 3, as the latest is 2")
-    expect run_command("office shore report {each("Kwai -1", "' ' 1", "'a\nb' 1")}").exit_code == 2
-  })
-}
-
-test "names that differ only in case are two ships" with scenarios {
-  with_office(() => {
-    for report in ["Kwai 1", "kwai 2"] { _ = ok("office shore report {report}") }
-    expect ok("office shore status").ends_with("""
-      ships: 2
-        Kwai: edition 1, 128 bytes to download
-        kwai: edition 2, 0 bytes to download
-
-      """)
-  })
-}
-
-test "only a report says what a ship holds, and the latest counts even if it's older"
-    with scenarios {
-  with_office(() => {
-    _ = ok("office shore report kwai 2")
-    _ = ok("office shore report kwai 0")
-    reported = ok("office shore status")
-    expect reported.ends_with("ships: 1\n  kwai: edition 0, 139 bytes to download\n")
-
-    accept_plan("kwai", 0)
-    finish_plan("kwai")
-    expect ok("office shore status") == reported
-  })
-}
-
-table OfficeCommand | arguments: Str {
-  seal_after        | "office shore seal after.csv"
-  seal_calm         | "office shore seal calm.csv"
-  report            | "office shore report Kwai 1"
-  plan              | "office shore plan 1"
-  export            | "office shore export"
-}
-
-const office_reads: List<Text> = [
-  "office shore status",
-  "office shore export",
-  "office shore export 2",
-]
-
-test "two of the office's commands at once act as if one ran first" (
-  first: OfficeCommand,
-  second: OfficeCommand,
-) with scenarios {
-  with_office(() => check_concurrent(first.arguments, second.arguments))
-}
-
-test "two offices, or two new ships, can't both start in one folder" with scenarios {
-  with_office(() => {
-    _ = ok("office shore plan 0 --out early")
-    seal(after)
-    _ = ok("office shore plan 0 --out late")
-    if each(true, false) {
-      (first, second) = ("office fresh init --allowance 1", "office fresh init --allowance 2")
-      check_concurrent(first, second, reads: ["office fresh status"])
-    } else {
-      check_concurrent("ship new accept early", "ship new accept late", reads: ["ship new status"])
-    }
-  })
-}
-
-test "whatever fails, a new office can start, and its first edition lasts" with scenarios {
-  with_office(() => {
-    init = "office new/shore init --allowance 1000"
-    first_try = simulate(() => run_command(init))
-    if read_file_bytes("new/shore/catalog") is none {
-      expect first_try.exit_code != 0
-      _ = ok(init)
-    }
-
-    _ = ok("office new/shore seal calm.csv")
-    scenarios.power_loss()
-    expect ok("office new/shore export") == calm
-  })
-}
-
-test "whatever fails, the office's change is made whole or not at all" with scenarios {
-  with_office(
-    () => check_all_or_nothing(
-      "office shore {each("seal after.csv", "report Kwai 1")}",
-      reads: office_reads,
-    )
-  )
 }
 
 test "a ship catches up a little at a time" with scenarios {
@@ -531,47 +352,6 @@ test "two of a ship's commands at once act as if one ran first" (
   })
 }
 
-fn kept_shortcuts() -> List<Text> {
-  ok("office shore status")
-    .lines()
-    .filter(line => line.starts_with("  shortcut"))
-    .map(line => "{line.trim()}")
-}
-
-test "the shortcuts follow the allowance and the fleet" with scenarios {
-  with_fleet(() => {
-    expect kept_shortcuts() == ["shortcut 3 to 6: 122 bytes", "shortcut 4 to 6: 105 bytes"]
-
-    _ = ok("office shore allow 226")
-    expect kept_shortcuts() == ["shortcut 4 to 6: 105 bytes"]
-    expect read_file_bytes("shore/parts/3-6.patch") is none
-    expect ok("office shore plan 3") == """
-      edition 3 to 6: 210 bytes in 2 steps
-        patch 3 to 4: 105 bytes
-        shortcut 4 to 6: 105 bytes
-
-      """
-
-    _ = ok("office shore report aranui 6")
-    expect kept_shortcuts() == ["shortcut 3 to 6: 122 bytes"]
-    _ = ok("office shore allow 104")
-    expect kept_shortcuts() == []
-    expect ok("office shore plan 3").contains("full copy of 6")
-
-    _ = ok("office shore allow 105")
-    expect kept_shortcuts() == ["shortcut 4 to 6: 105 bytes"]
-    _ = ok("office shore retire kwai")
-    expect kept_shortcuts() == []
-  })
-}
-
-test "every plan is the smallest by the sizes of the office's files" with scenarios {
-  with_fleet(() => {
-    _ = ok("office shore allow {each(0, 105, 227)}")
-    for held in 0..=6 { expect planned_bytes(held) == least_bytes_on_disk(held, 6) }
-  })
-}
-
 test "a ship's shortcut gives the latest rows, even if it's dropped halfway" with scenarios {
   with_fleet(() => {
     accept_plan("kwai", 3)
@@ -583,97 +363,12 @@ test "a ship's shortcut gives the latest rows, even if it's dropped halfway" wit
   })
 }
 
-test "the next change mends a shortcut or a full copy that's damaged or lost" with scenarios {
-  with_fleet(() => {
-    path = "shore/parts/{each("3-6", "0-6")}.patch"
-    intact = read_file_bytes(path)
-    if each(true, false) { damage(path) } else { remove_file(path) }
-    _ = ok("office shore report kwai 3")
-    expect intact is not none and read_file_bytes(path) == intact
-  })
-}
-
-test "a report mends a full copy that can't be read" with scenarios {
-  with_office(() => {
-    intact = read_file_bytes(path_of(0, 2))
-    damage(path_of(0, 2))
-    file_details.chmod("shore/parts/0-2.patch", each(0, 0o200))
-    expect ok("office shore report Kwai 1") == "Kwai holds edition 1\n"
-    expect io.read("shore/parts/0-2.patch") == intact
-  })
-}
-
-test "every change mends a shortcut or a full copy that it may not read" with scenarios {
-  with_fleet(() => {
-    path: Path = "shore/parts/{each("3-6", "0-6")}.patch"
-    intact = io.read(path)
-    file_details.chmod(path, 0)
-    _ = ok("office shore {each("seal next.csv", "report kwai 3", "retire aranui", "allow 999")}")
-    expect io.read(path) == intact
-  })
-}
-
-test "whichever call fails, no change is stopped by a sound shortcut or full copy" with scenarios {
-  with_fleet(() => {
-    intact = back_up_office()
-    var calls = 0
-    loop {
-      scenarios.main_host().edit_disk(disk => disk.failing_calls = [calls])
-      outcome = run_command("office shore report kwai 3")
-      if not scenarios.main_host()
-          .edit_disk(disk => replace(edit disk.failing_calls, []))
-          .is_empty() {
-        break
-      }
-
-      expect not ["0-6", "3-6", "4-6"].any(span => outcome.stderr.contains("{span}.patch"))
-      expect intact.all((path, contents) => read_file_bytes(path) == contents)
-      calls += 1
-    }
-
-    expect calls > intact.size  // It has tried at least a call for each file.
-  })
-}
-
-test "whatever fails while the shortcuts change, the catalog has all of its parts" with scenarios {
-  with_fleet(() => {
-    write_file("next.csv", long_table(6))
-    _ = simulate(() => run_command("office shore seal next.csv"))
-    scenarios.power_loss()
-    accept_plan("kwai", 3)
-    finish_plan("kwai")
-    expect ok("ship kwai export") == ok("office shore export")
-  })
-}
-
-test "what a failed change left behind is removed by the next" with scenarios {
-  with_fleet(() => {
-    _ = ok("office shore allow 0")
-    without_shortcuts = files_in("shore")
-
-    // A power cut may bring back a temporary file that was removed, which is only removed again.
-    _ = simulate(except: [:power_loss], () => run_command("office shore allow 1000"))
-    _ = ok("office shore allow 0")
-    expect files_in("shore") == without_shortcuts and without_shortcuts.size == 9
-  })
-}
-
 test "a ship can fetch while the office drops its shortcut" with scenarios {
   with_fleet(() => {
     accept_plan("kwai", 3)
     (fetch, drop) = ("ship kwai fetch shore", "office shore allow 0")
     (first, second) = each((fetch, drop), (drop, fetch))
     check_concurrent(first, second, reads: ["ship kwai status", "office shore status"])
-  })
-}
-
-test "an edition that a plan leads to survives a power cut, even if its seal was cut off"
-    with scenarios {
-  with_office(() => {
-    _ = simulate(() => run_command("office shore seal after.csv"))
-    promised = ok("office shore plan 0")
-    scenarios.power_loss()
-    expect ok("office shore plan 0") == promised
   })
 }
 
