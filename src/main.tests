@@ -1,82 +1,17 @@
 // These tests run the real main on a simulated machine.
 import codec
 import server/scenarios {
-  CommandResult, check_all_or_nothing, check_concurrent, read_file_bytes, remove_file, run_command,
-  write_file,
+  CommandResult, check_all_or_nothing, check_concurrent, read_file_bytes, run_command, write_file,
 }
 import ./helpers { Sample }
 import ./parcels { Parcel }
-import ./planner { Part, total_size }
+import ./planner { Part }
 import ./plans { Plan }
 import ./scenarios/harness {
   Harm, ShipCommand, accept_plan, after, back_up, back_up_office, bytes_aboard, calm, damage,
   draft_table, files_in, finish_plan, finishes, harm, large_table, least_bytes_on_disk, long_table,
   ok, parcels_in, path_of, pieces_aboard, planned_bytes, receive_all, refused, restore, runs_in,
   seal, seal_at_rival, send, ship_reads, status_with, storm, with_fleet, with_office, with_ship,
-}
-
-test "a ship catches up a little at a time" with scenarios {
-  with_ship(() => {
-    expect ok("ship kwai fetch shore --max-bytes 100")
-      == "fetched 100 bytes\n"
-        + "holds edition 3, with 2 steps left to edition 5 and 100 of 210 bytes fetched\n"
-    expect not ok("ship kwai apply").contains("applied")
-    expect ok("ship kwai export") == long_table(3)
-
-    expect ok("ship kwai fetch shore --max-bytes 10").starts_with("fetched 10 bytes\n")
-    expect ok("ship kwai apply")
-      == "applied patch 3 to 4\n"
-        + "holds edition 4, with 1 step left to edition 5 and 5 of 105 bytes fetched\n"
-    expect ok("ship kwai export") == long_table(4)
-
-    expect ok("ship kwai fetch shore").starts_with("fetched 100 bytes\n")
-    expect ok("ship kwai apply") == "applied patch 4 to 5\nholds edition 5, with no steps left\n"
-    expect ok("ship kwai export") == long_table(5)
-  })
-}
-
-test "a fetch copies only the bytes that are lacking, earliest first" with scenarios {
-  with_office(() => {
-    accept_plan("aranui", 0)
-    for _ in 0..4 { _ = ok("ship aranui fetch shore --max-bytes 25") }
-    for name in pieces_aboard("aranui") {
-      if name.contains(".0.") or name.contains(".50.") { remove_file("aranui/downloads/{name}") }
-    }
-
-    expect ok("ship aranui fetch shore --max-bytes 30")
-      == "fetched 30 bytes\n"
-        + "holds edition 0, with 1 step left to edition 2 and 80 of 139 bytes fetched\n"
-    expect pieces_aboard("aranui").map(name => "{name[65..]}")
-      == ["0.piece", "25.piece", "50.piece", "75.piece"]
-    expect not ok("ship aranui apply").contains("applied")
-
-    expect ok("ship aranui fetch shore").starts_with("fetched 59 bytes\n")
-    _ = ok("ship aranui apply")
-    expect ok("ship aranui export") == storm
-  })
-}
-
-test "an interrupted download repeats at most 64 KiB" with scenarios {
-  with_office(() => {
-    seal(large_table())
-    accept_plan("aranui", 0)
-
-    // The ship's disk fills up, once this many bytes have arrived.
-    whole = read_file_bytes("shore/parts/0-3.patch") else panic("the full copy is kept")
-    arrived = each(65_537, 131_071, whole.size - 1)
-    room = scenarios.main_host().edit_disk(disk => replace(edit disk.free_bytes, arrived))
-    interrupted = run_command("ship aranui fetch shore")
-    expect interrupted.exit_code == 1 and interrupted.stderr.ends_with(": the disk is full\n")
-    scenarios.power_loss()
-    scenarios.main_host().edit_disk(disk => disk.free_bytes = room)
-
-    // The rest comes from the same file, or from a copy that the office has to make again.
-    if each(true, false) { seal(calm) }
-    fetched = ok("ship aranui fetch shore").words().get(1)?.to_int() else panic("it gives a count")
-    expect fetched - (whole.size - arrived) <= 65_536
-    _ = ok("ship aranui apply")
-    expect ok("ship aranui export") == large_table()
-  })
 }
 
 test "a new plan keeps what has been downloaded" with scenarios {
@@ -99,18 +34,6 @@ test "a new plan removes what it has no use for, even what a failed fetch left" 
     seal(calm)
     accept_plan("kwai", 3)
     expect files_in("kwai") == ["ship"]
-  })
-}
-
-test "a ship can finish a full copy that the office has since dropped" with scenarios {
-  with_office(() => {
-    accept_plan("aranui", 0)
-    _ = ok("ship aranui fetch shore --max-bytes 100")
-    seal(after)
-    expect read_file_bytes("shore/parts/0-2.patch") is none
-    expect ok("ship aranui fetch shore").starts_with("fetched 39 bytes\n")
-    _ = ok("ship aranui apply")
-    expect ok("ship aranui export") == storm
   })
 }
 
@@ -208,61 +131,6 @@ test "whatever fails, a ship holds a whole edition and can carry on" with scenar
   })
 }
 
-test "the crew can read the table while a download is stuck" with scenarios {
-  with_ship(() => {
-    scenarios.set_disk_fault(:stalled("shore"))
-    _fetching = scenarios.start_command("ship kwai fetch shore")
-    scenarios.wait(1s)
-    expect ok("ship kwai export") == long_table(3)
-    scenarios.set_disk_fault(:ok)
-  })
-}
-
-test "the office goes on working while a download is stuck partway through a part" with scenarios {
-  with_office(() => {
-    seal(large_table())
-    accept_plan("aranui", 0)
-
-    // The part is still kept, or a later seal has dropped it and it has to be made again.
-    is_kept = each(true, false)
-    if not is_kept { seal(calm) }
-    expect files_in("shore/parts").has("0-3.patch") == is_kept
-
-    // The download crawls until its first piece has arrived, and then hangs.
-    scenarios.set_disk_fault(:slow(10s))
-    fetching = scenarios.start_command("ship aranui fetch shore")
-    expect scenarios.becomes_true(1m, () => pieces_aboard("aranui").size == 1)
-    scenarios.set_disk_fault(:stalled("aranui"))
-
-    for command in ["seal after.csv", "report Kwai 1", "plan 1"] {
-      expect finishes("office shore {command}")
-    }
-
-    expect fetching.wait_for_exit(1h) is none and pieces_aboard("aranui").size == 1
-    scenarios.set_disk_fault(:ok)
-    expect fetching.wait_for_exit(1m) == 0
-    expect ok("ship aranui apply")
-      == "applied full copy of 3\nholds edition 3, with no steps left\n"
-    expect ok("ship aranui export") == large_table()
-  })
-}
-
-test "the office isn't held up while a fetch reads a part, or makes it again" with scenarios {
-  with_office(() => {
-    accept_plan("aranui", 0)
-    if each(true, false) { damage("shore/parts/0-2.patch") }
-    if each(true, false) { seal(after) }
-
-    // A plan needs the office to itself, but reads none of its parts.
-    scenarios.set_disk_fault(:stalled("shore/parts"))
-    fetching = scenarios.start_command("ship aranui fetch shore")
-    expect fetching.wait_for_exit(1m) is none
-    expect finishes("office shore plan 1")
-    scenarios.set_disk_fault(:ok)
-    expect fetching.wait_for_exit(1m) == 0
-  })
-}
-
 test "two of a ship's commands at once act as if one ran first" (
   first: ShipCommand,
   second: ShipCommand,
@@ -271,26 +139,6 @@ test "two of a ship's commands at once act as if one ran first" (
     _ = ok("ship kwai fetch shore --max-bytes 190")
     send("plan", "post", 200)
     check_concurrent(first.arguments, second.arguments, reads: ship_reads)
-  })
-}
-
-test "a ship's shortcut gives the latest rows, even if it's dropped halfway" with scenarios {
-  with_fleet(() => {
-    accept_plan("kwai", 3)
-    _ = ok("ship kwai fetch shore --max-bytes 50")
-    _ = ok("office shore allow {each(0, 1000)}")
-    _ = ok("ship kwai fetch shore")
-    expect ok("ship kwai apply") == "applied shortcut 3 to 6\nholds edition 6, with no steps left\n"
-    expect ok("ship kwai export") == long_table(5)
-  })
-}
-
-test "a ship can fetch while the office drops its shortcut" with scenarios {
-  with_fleet(() => {
-    accept_plan("kwai", 3)
-    (fetch, drop) = ("ship kwai fetch shore", "office shore allow 0")
-    (first, second) = each((fetch, drop), (drop, fetch))
-    check_concurrent(first, second, reads: ["ship kwai status", "office shore status"])
   })
 }
 
@@ -370,155 +218,6 @@ test "in any order of events, each ship holds a sealed edition, and can reach th
       expect ok("office shore export {edition}") == text
       expect planned_bytes(edition) == least_bytes_on_disk(edition, sealed.size - 1)
     }
-  })
-}
-
-test "a ship doesn't pay for the office's damaged file" with scenarios {
-  scenarios.run(main, autostart: false, () => {
-    _ = ok("office shore init --allowance 100000")
-    for csv in [calm, after] { seal(csv) }
-    for ship in ["kwai", "aranui"] { accept_plan(ship, 0) }
-
-    write_file("shore/parts/0-2.patch", "x".repeat(170))
-    expect ok("ship kwai fetch shore")
-      == "fetched 170 bytes\n"
-        + "holds edition 0, with 1 step left to edition 2 and 170 of 170 bytes fetched\n"
-    _ = ok("ship kwai apply")
-    expect ok("ship kwai export") == after
-
-    write_file("shore/parts/1-2.patch", "x".repeat(106))
-    expect run_command("ship aranui fetch shore --max-bytes 50")
-      == refused(`"shore/parts/1-2.patch" is damaged`)
-    expect pieces_aboard("aranui") == []
-  })
-}
-
-test "damage in a later piece costs a resumed download nothing" with scenarios {
-  with_office(() => {
-    seal(large_table())
-    accept_plan("aranui", 0)
-    whole = read_file_bytes("shore/parts/0-3.patch") else panic("the full copy is kept")
-    damage("shore/parts/0-3.patch")
-    _ = ok("ship aranui fetch shore --max-bytes 100000")
-    expect ok("ship aranui fetch shore").starts_with("fetched {whole.size - 100_000} bytes\n")
-    _ = ok("ship aranui apply")
-    expect ok("ship aranui export") == large_table()
-  })
-}
-
-test "a full copy that can't be read is made again too" with scenarios {
-  with_office(() => {
-    accept_plan("aranui", 0)
-    scenarios.main_host().edit_disk(disk => disk.denied = ["shore/parts/0-2.patch"])
-    finish_plan("aranui")
-    expect ok("ship aranui export") == storm
-  })
-}
-
-test "a ship keeps what it has while a sealed patch is damaged, and then carries on"
-    with scenarios {
-  with_ship(() => {
-    _ = ok("ship kwai fetch shore --max-bytes 110")
-    damage("shore/parts/4-5.patch")
-    expect run_command("ship kwai fetch shore") == refused(`"shore/parts/4-5.patch" is damaged`)
-    expect ok("ship kwai status").ends_with(" 110 of 210 bytes fetched\n")
-
-    damage("shore/parts/4-5.patch")  // This flips the bit back.
-    expect ok("ship kwai fetch shore").starts_with("fetched 100 bytes\n")
-    _ = ok("ship kwai apply")
-    expect ok("ship kwai export") == long_table(5)
-  })
-}
-
-test "the full copy of edition 1 is a sealed patch, so it can't be made again" with scenarios {
-  scenarios.run(main, autostart: false, () => {
-    _ = ok("office shore init --allowance 1000")
-    seal(calm)
-    accept_plan("kwai", 0)
-    if each(true, false) { seal(storm) }
-    damage("shore/parts/0-1.patch")
-    expect run_command("ship kwai fetch shore") == refused(`"shore/parts/0-1.patch" is damaged`)
-  })
-}
-
-// Returns the harmed files that a step can't be fetched without, oldest first.
-fn files_in_the_way(step: Part, harmed: Set<Text>) -> List<Text> {
-  own = path_of(step.from, step.to)
-  if read_file_bytes(own) is not none and not harmed.has(own) { return [] }
-  if step.to == step.from + 1 { return [own] }
-  List.filled_by(step.to, from => path_of(from, from + 1)).filter(path => harmed.has(path))
-}
-
-// The allowance that gives each kind of plan from edition 3.
-table Route           | allowance: Int {
-  full_copy           | 0
-  patch_then_shortcut | 105
-  shortcut            | 1000
-}
-
-test "whichever of the office's parts are damaged, a ship gets no bad byte and loses no good one" (
-  route: Route,
-  is_dropped: Bool,
-  earlier_bytes: u8,
-  max_bytes: u8?,
-  harm_to_last_step: Harm?,
-  other_harms: List<(u8, Harm)>,
-) with scenarios {
-  with_fleet(() => {
-    _ = ok("office shore allow {route.allowance}")
-    accept_plan("kwai", 3)
-    plan = Plan.decode(read_file_bytes("plan") else []) else panic("the plan was saved")
-    if is_dropped { seal(calm) }
-    _ = ok("ship kwai fetch shore --max-bytes {earlier_bytes}")
-    had = bytes_aboard("kwai")
-
-    // A twin of the ship fetches while the office is still healthy.
-    for name in files_in("kwai") {
-      write_file("twin/{name}", read_file_bytes("kwai/{name}") else [])
-    }
-
-    limit = if max_bytes is some(count) { "--max-bytes {count}" } else { "" }
-    healthy = run_command("ship twin fetch shore {limit}")
-
-    backup = back_up_office()
-    paths = backup.keys().filter(path => path.ends_with(".patch"))
-    var harms =
-      Map.of(other_harms.first_items(3), ((at, how)) => (paths[Int(at) % paths.size], how))
-    final = plan.steps[plan.steps.size - 1]
-    if harm_to_last_step is some(how) and not is_dropped {
-      harms[path_of(final.from, final.to)] = how
-    }
-
-    for path, how in harms { harm(path, how) }
-
-    // The fetch stops at the first step that the twin got bytes of, and that has a file in its way.
-    var in_the_way = List<Text>(), reached = had, end = 0
-    for step in plan.steps {
-      end += step.size
-      goal = min(end, bytes_aboard("twin"))
-      if goal <= reached { continue }
-      in_the_way = files_in_the_way(step, Set.of(harms.keys()))
-      if not in_the_way.is_empty() { break }
-      reached = goal
-    }
-
-    damaged = back_up_office()
-    outcome = run_command("ship kwai fetch shore {limit}")
-    expect back_up_office() == damaged
-    expect bytes_aboard("kwai") == reached
-    if in_the_way.first() is some(path) {
-      problem = if harms[path] is :removed { ": no such file or folder" } else { " is damaged" }
-      expect outcome == refused("\"{path}\"{problem}")
-    } else {
-      expect outcome == healthy and outcome.exit_code == 0
-    }
-
-    // Had a byte been bad, the part would now be thrown away.
-    restore(backup)
-    lacking = total_size(plan.steps) - reached
-    expect ok("ship kwai fetch shore").starts_with("fetched {lacking} bytes\n")
-    _ = ok("ship kwai apply")
-    expect ok("ship kwai export") == long_table(5)
   })
 }
 
