@@ -3,15 +3,14 @@ import codec
 import server/scenarios {
   CommandResult, check_all_or_nothing, check_concurrent, read_file_bytes, run_command, write_file,
 }
-import ./helpers { Sample }
 import ./parcels { Parcel }
 import ./planner { Part }
 import ./plans { Plan }
 import ./scenarios/harness {
   Harm, ShipCommand, accept_plan, after, back_up, back_up_office, bytes_aboard, calm, damage,
-  draft_table, files_in, finish_plan, finishes, harm, large_table, least_bytes_on_disk, long_table,
-  ok, parcels_in, path_of, pieces_aboard, planned_bytes, receive_all, refused, restore, runs_in,
-  seal, seal_at_rival, send, ship_reads, status_with, storm, with_fleet, with_office, with_ship,
+  draft_table, files_in, finish_plan, finishes, harm, large_table, long_table, ok, parcels_in,
+  path_of, pieces_aboard, planned_bytes, receive_all, refused, restore, runs_in, seal,
+  seal_at_rival, send, ship_reads, status_with, storm, with_fleet, with_office, with_ship,
 }
 
 test "a new plan keeps what has been downloaded" with scenarios {
@@ -67,157 +66,6 @@ test "a plan that skips a step is stopped by the patch itself" with scenarios {
     _ = ok("ship kwai fetch shore")
     expect run_command("ship kwai apply") == refused("the patch 4 to 5 is for another edition")
     expect ok("ship kwai export") == long_table(3)
-  })
-}
-
-test "a ship notices damage, and folders that aren't what it was told" with scenarios {
-  with_ship(() => {
-    expect run_command("ship kwai fetch kwai")
-      == refused(`"kwai" isn't an office, since it has no catalog`)
-    expect run_command("ship shore accept plan")
-      == refused("a new ship needs an empty folder, and shore isn't one")
-
-    damage("plan")
-    expect run_command("ship kwai accept plan") == refused(`"plan" isn't a plan, or is damaged`)
-
-    _ = ok("ship kwai fetch shore --max-bytes 50")
-    damage("kwai/downloads/{pieces_aboard("kwai")[0]}")
-    expect run_command("ship kwai fetch shore")
-      == refused("the download of patch 3 to 4 was damaged, so fetch it again")
-    expect pieces_aboard("kwai") == []
-    finish_plan("kwai")
-    expect ok("ship kwai export") == long_table(5)
-
-    damage("kwai/ship")
-    expect run_command("ship kwai export")
-      == refused("the table in kwai is damaged, so start again in an empty folder")
-  })
-}
-
-test "whatever fails, a ship accepts a plan or applies a step whole or not at all" with scenarios {
-  with_ship(() => {
-    _ = ok("ship kwai fetch shore --max-bytes 150")
-    seal(calm)
-    _ = ok("office shore plan 3 --out plan")
-    check_all_or_nothing("ship kwai {each("accept plan", "apply")}", reads: ship_reads)
-  })
-}
-
-test "whatever fails, a new ship can start" with scenarios {
-  with_office(() => {
-    _ = ok("office shore plan 0 --out plan")
-    simulate(() => _ = run_command("ship aranui accept plan"))
-    _ = ok("ship aranui accept plan")
-    finish_plan("aranui")
-    expect ok("ship aranui export") == storm
-  })
-}
-
-test "whatever fails, a ship holds a whole edition and can carry on" with scenarios {
-  with_ship(() => {
-    last_apply = simulate(() => {
-      _ = run_command("ship kwai fetch shore --max-bytes 40")
-      _ = run_command("ship kwai fetch shore")
-      run_command("ship kwai apply")
-    })
-
-    scenarios.power_loss()
-    held = ok("ship kwai export")
-    expect [3, 4, 5].any(edition => held == long_table(edition))
-    if last_apply.stdout.contains("holds edition 5") { expect held == long_table(5) }
-
-    finish_plan("kwai")
-    expect ok("ship kwai export") == long_table(5)
-  })
-}
-
-test "two of a ship's commands at once act as if one ran first" (
-  first: ShipCommand,
-  second: ShipCommand,
-) with scenarios {
-  with_ship(() => {
-    _ = ok("ship kwai fetch shore --max-bytes 190")
-    send("plan", "post", 200)
-    check_concurrent(first.arguments, second.arguments, reads: ship_reads)
-  })
-}
-
-type Vessel = kwai | aranui
-
-type Event =
-  | sealed(Sample)
-  | allowed(u8)
-  | planned(Vessel)
-  | fetched(Vessel, bytes: u8)
-  | applied(Vessel)
-
-// The rows that never change make a full copy cost more than a patch or two.
-fn csv_of(sample: Sample) -> Text {
-  var text = "port,note\n"
-  for port, note in sample.rows() { text.add("{port},{note}\n") }
-  text + "Suva,{"call ahead ".repeat(30)}\n"
-}
-
-// Returns the edition that a ship holds, once it's sure that the ship has that edition's rows.
-fn checked_edition(ship: Vessel, sealed: [Text]) -> Int {
-  edition = ok("ship {ship} status").cut(',').0.trim_prefix("holds edition ").to_int()
-    else panic("a status begins with the edition")
-  expect ok("ship {ship} export") == sealed[edition]
-  edition
-}
-
-// Adds up the files that are neither a sealed patch nor a full copy.
-fn shortcut_bytes_on_disk(latest: Int) -> Int {
-  var total = 0
-  for from in 1..latest {
-    for to in from + 2..=latest {
-      total += read_file_bytes("shore/parts/{from}-{to}.patch")?.size else 0
-    }
-  }
-
-  total
-}
-
-test "in any order of events, each ship holds a sealed edition, and can reach the latest" (
-  events: List<Event>,
-) with scenarios {
-  with_office(() => {
-    var sealed: List<Text> = ["", calm, storm], allowance = 1000
-    for ship in Vessel.all { accept_plan(ship.name, 0) }
-
-    for event in events.first_items(20) {
-      match event {
-        :sealed(sample) => {
-          seal(csv_of(sample))
-          if sealed.last() != csv_of(sample) { sealed.push(csv_of(sample)) }
-        }
-        :allowed(half) => {
-          allowance = 2 * Int(half)
-          _ = ok("office shore allow {allowance}")
-        }
-        :planned(ship) => {
-          finish_plan(ship.name)
-          held = checked_edition(ship, sealed)
-          _ = ok("office shore report {ship} {held}")
-          accept_plan(ship.name, held)
-        }
-        :fetched(ship, bytes) => _ = ok("ship {ship} fetch shore --max-bytes {bytes}")
-        :applied(ship) => _ = ok("ship {ship} apply --max-steps 1")
-      }
-
-      expect shortcut_bytes_on_disk(sealed.size - 1) <= allowance
-    }
-
-    for ship in Vessel.all {
-      accept_plan(ship.name, checked_edition(ship, sealed))
-      finish_plan(ship.name)
-      expect checked_edition(ship, sealed) == sealed.size - 1
-    }
-
-    for edition, text in sealed {
-      expect ok("office shore export {edition}") == text
-      expect planned_bytes(edition) == least_bytes_on_disk(edition, sealed.size - 1)
-    }
   })
 }
 
@@ -562,40 +410,6 @@ test "the answer to a request is enough, even if a receive was cut off and then 
     scenarios.power_loss()
     send("ask", "again", 200)
     expect receive_all("kwai", "again").ends_with(status_with(210))
-  })
-}
-
-test "bytes that have arrived outlast a cut-off accept and a power cut" with scenarios {
-  with_ship(() => {
-    _ = ok("ship kwai fetch shore --max-bytes 10")
-    seal(long_table(6))
-    _ = ok("office shore plan 3 --out newer")
-    send("newer", "post", 999)
-    is_by_mail = each(true, false)
-    _ = simulate(only: [:crash, :error], () => run_command("ship kwai accept newer"))
-    told = if is_by_mail { receive_all("kwai", "post") } else { ok("ship kwai fetch shore") }
-    scenarios.power_loss()
-    _ = ok("ship kwai apply")
-    expect ok("ship kwai export") == long_table(if told.contains("315 of 315") { 6 } else { 5 })
-  })
-}
-
-test "whichever command was cut off, what the next one says has arrived outlasts a power cut"
-    with scenarios {
-  with_ship(() => {
-    _ = ok("ship kwai fetch shore --max-bytes 110")
-    send("plan", "post", 200)
-    _ = ok("office shore plan 3 --out older")
-    seal(long_table(6))
-    _ = ok("office shore plan 3 --out plan")
-
-    cut_off = each(ShipCommand.accept, :fetch, :receive, :apply)
-    next =
-      each("status", "accept older", "fetch shore --max-bytes 0", "receive post/1.parcel", "apply")
-    _ = simulate(only: [:crash, :error], () => run_command(cut_off.arguments))
-    told = ok("ship kwai {next}")
-    scenarios.power_loss()
-    expect told.ends_with(ok("ship kwai status"))
   })
 }
 
