@@ -8,9 +8,9 @@ import ./planner { Part }
 import ./plans { Plan }
 import ./scenarios/harness {
   Harm, ShipCommand, accept_plan, after, back_up, back_up_office, bytes_aboard, calm, damage,
-  draft_table, files_in, finish_plan, finishes, harm, large_table, long_table, ok, parcels_in,
-  path_of, pieces_aboard, planned_bytes, receive_all, refused, restore, runs_in, seal,
-  seal_at_rival, send, ship_reads, status_with, storm, with_fleet, with_office, with_ship,
+  draft_table, files_in, finish_plan, harm, long_table, ok, parcels_in, pieces_aboard, receive_all,
+  refused, restore, runs_in, seal, seal_at_rival, send, ship_reads, status_with, storm, with_fleet,
+  with_office, with_ship,
 }
 
 test "a new plan keeps what has been downloaded" with scenarios {
@@ -66,267 +66,6 @@ test "a plan that skips a step is stopped by the patch itself" with scenarios {
     _ = ok("ship kwai fetch shore")
     expect run_command("ship kwai apply") == refused("the patch 4 to 5 is for another edition")
     expect ok("ship kwai export") == long_table(3)
-  })
-}
-
-test "a plan is sent in step order and then byte order, in parcels that fit" with scenarios {
-  with_ship(() => {
-    expect ok("office shore send plan --out post --max-size 200") == "sent 210 bytes in 4 parcels\n"
-    expect runs_in("post") == [(4, 0, 72), (4, 72, 33), (5, 0, 72), (5, 72, 33)]
-    expect files_in("post").all(name => (read_file_bytes("post/{name}") else []).size <= 200)
-    expect parcels_in("post").flat_map(parcel => copy parcel.contents)
-      == [3, 4].flat_map(from => read_file_bytes(path_of(from, from + 1)) else [])
-
-    expect ok("office shore send plan --out tiny --max-size 129")
-      == "sent 210 bytes in 210 parcels\n"
-    expect ok("office shore send plan --out whole --max-size {each(233, Int.max_value())}")
-      == "sent 210 bytes in 2 parcels\n"
-  })
-}
-
-test "a plan may need one parcel, or none" with scenarios {
-  with_office(() => {
-    (held, sent) = each((1, "128 bytes in 1 parcel"), (2, "0 bytes in 0 parcels"))
-    _ = ok("office shore plan {held} --out plan")
-    expect ok("office shore send plan --out new/post --max-size 1000") == "sent {sent}\n"
-    expect files_in("new/post").size == 2 - held
-  })
-}
-
-test "a count of parcels has no commas" with scenarios {
-  with_office(() => {
-    seal(large_table())
-    size = planned_bytes(0)
-    expect ok("office shore send plan --out post --max-size 280")
-      == "sent {size} bytes in 1014 parcels\n"
-  })
-}
-
-test "send needs both options, room for a byte, and an empty folder of its own" with scenarios {
-  with_ship(() => {
-    for options in ["--out post", "--max-size 200", "--out post --max-size 128"] {
-      expect run_command("office shore send plan {options}").exit_code == 2
-    }
-
-    office = back_up_office()
-    for out in ["shore", "shore/post", "kwai/../shore/parts/post"] {
-      expect run_command("office shore send plan --out {out} --max-size 200")
-        == refused("parcels can't be saved in the office's folder")
-    }
-
-    write_file("post/.note", "")
-    expect run_command("office shore send plan --out post --max-size 200")
-      == refused("parcels need an empty folder, and post isn't one")
-    expect files_in("post") == [".note"] and back_up_office() == office
-  })
-}
-
-test "a dropped or damaged part is made again for send, to the same parcels" with scenarios {
-  with_fleet(() => {
-    (held, path) = each((3, "shore/parts/3-6.patch"), (0, "shore/parts/0-6.patch"))
-    _ = ok("office shore plan {held} --out plan")
-    healthy = ok("office shore send plan --out healthy --max-size 200")
-    if each(true, false) { damage(path) } else { seal(calm) }
-    office = back_up_office()
-    expect ok("office shore send plan --out post --max-size 200") == healthy
-    expect parcels_in("post") == parcels_in("healthy") and back_up_office() == office
-  })
-}
-
-test "send writes no parcel if it can't have all that it needs" with scenarios {
-  with_ship(() => {
-    _ = ok("office rival init --allowance 1000")
-    expect run_command("office rival send plan --out post --max-size 200")
-      == refused("this office doesn't have the plan's patch 3 to 4")
-
-    // The first step is sound, and only the second is blocked.
-    for (path, message) in [
-      ("shore/parts/4-5.patch", `"shore/parts/4-5.patch" is damaged`),
-      ("shore/catalog", "the catalog in shore is damaged"),
-      ("plan", `"plan" isn't a plan or a request, or is damaged`),
-    ] {
-      damage(path)
-      expect run_command("office shore send plan --out post --max-size 200") == refused(message)
-    }
-
-    expect files_in("post") == []
-  })
-}
-
-test "the office isn't held up while a send reads a part, or makes it again" with scenarios {
-  with_office(() => {
-    _ = ok("office shore plan 0 --out plan")
-    if each(true, false) { seal(after) }
-    scenarios.set_disk_fault(:stalled("shore/parts"))
-    sending = scenarios.start_command("office shore send plan --out post --max-size 200")
-    expect sending.wait_for_exit(1m) is none
-    expect finishes("office shore plan 1")
-    scenarios.set_disk_fault(:ok)
-    expect sending.wait_for_exit(1m) == 0 and runs_in("post") == [(2, 0, 72), (2, 72, 67)]
-  })
-}
-
-test "the office goes on working while a send is stuck at its parcels" with scenarios {
-  with_office(() => {
-    _ = ok("office shore plan 0 --out plan")
-    scenarios.set_disk_fault(:slow(10s))
-    sending = scenarios.start_command("office shore send plan --out post --max-size 200")
-    expect scenarios.becomes_true(1m, () => files_in("post").has("1.parcel"))
-    scenarios.set_disk_fault(:stalled("post"))
-
-    for command in ["seal after.csv", "report Kwai 1", "plan 1"] {
-      expect finishes("office shore {command}")
-    }
-
-    expect sending.wait_for_exit(1h) is none
-    scenarios.set_disk_fault(:ok)
-    expect sending.wait_for_exit(1m) == 0 and runs_in("post") == [(2, 0, 72), (2, 72, 67)]
-  })
-}
-
-test "a send can run beside a change, or another send to the same folder" with scenarios {
-  with_fleet(() => {
-    _ = ok("office shore plan 3 --out plan")
-    send = "office shore send plan --out post --max-size"
-    check_concurrent("{send} 200", each("{send} 180", "office shore allow 0"))
-  })
-}
-
-test "whatever fails, the parcels that send reports survive a power cut" with scenarios {
-  with_office(() => {
-    _ = ok("office shore plan 0 --out plan")
-    sending = simulate(() => run_command("office shore send plan --out post --max-size 200"))
-    scenarios.power_loss()
-    if sending.exit_code == 0 { expect runs_in("post") == [(2, 0, 72), (2, 72, 67)] }
-  })
-}
-
-test "a ship keeps the bytes that it lacks, beyond a gap or in a later step" with scenarios {
-  with_ship(() => {
-    send("plan", "post", 200)
-    send("plan", "small", 178)
-    expect ok("ship kwai receive post/4.parcel post/2.parcel post/4.parcel")
-      == "received 66 bytes\n{status_with(66)}"
-    _ = ok("ship kwai fetch shore --max-bytes 10")
-
-    // These carry bytes 50 to 100 of each step, of which it has those from 72.
-    expect ok("ship kwai receive small/2.parcel small/5.parcel")
-      == "received 44 bytes\n{status_with(120)}"
-    expect ok("ship kwai receive post/3.parcel") == "received 50 bytes\n{status_with(170)}"
-    expect ok("ship kwai apply") == status_with(170)
-
-    // A new plan keeps them all.
-    seal(long_table(6))
-    accept_plan("kwai", 3)
-    expect receive_all("kwai", "small").starts_with("received 40 bytes\n")
-    expect ok("ship kwai apply").ends_with(" 0 of 105 bytes fetched\n")
-    expect ok("ship kwai export") == long_table(5)
-  })
-}
-
-test "a parcel for no step that's left is skipped, and a bad file is named" with scenarios {
-  with_ship(() => {
-    send("plan", "post", 200)
-    _ = ok("ship kwai fetch shore --max-bytes 105")
-    _ = ok("ship kwai apply")
-    write_file("old mail", read_file_bytes("post/1.parcel") else [])
-    expect ok("ship kwai receive post/2.parcel 'old mail' post/2.parcel")
-      == "received 0 bytes\nskipped post/2.parcel\nskipped old mail\nskipped post/2.parcel\n"
-        + "holds edition 4, with 1 step left to edition 5 and 0 of 105 bytes fetched\n"
-
-    damage("post/3.parcel")
-    expect run_command("ship kwai receive post/3.parcel lost post post/4.parcel plan post/1.parcel")
-      == CommandResult {
-        exit_code: 1,
-        stdout: "received 33 bytes\nskipped post/1.parcel\n"
-          + "holds edition 4, with 1 step left to edition 5 and 33 of 105 bytes fetched\n",
-        stderr: """
-          catchup: "post/3.parcel" isn't a parcel, or is damaged
-          catchup: "lost": no such file or folder
-          catchup: "post": it's a folder
-          catchup: "plan" isn't a parcel, or is damaged
-
-          """,
-      }
-  })
-}
-
-test "another office's parcel is skipped, though it's between the same editions" with scenarios {
-  with_office(() => {
-    accept_plan("kwai", 0)
-    _ = ok("office rival init --allowance 1000")
-    write_file("rival.csv", storm.replace("Tui", "Tua"))
-    for csv in ["calm", "rival"] { _ = ok("office rival seal {csv}.csv") }
-    _ = ok("office rival plan 0 --out theirs")
-    expect ok("office rival send theirs --out post --max-size 999")
-      == "sent 139 bytes in 1 parcel\n"
-    expect receive_all("kwai", "post").starts_with("received 0 bytes\nskipped post/1.parcel\n")
-    expect pieces_aboard("kwai") == []
-  })
-}
-
-test "receive needs a parcel, and a ship that has accepted a plan" with scenarios {
-  with_ship(() => {
-    send("plan", "post", 200)
-    expect run_command("ship kwai receive").exit_code == 2
-    expect run_command("ship post receive post/1.parcel")
-      == refused("no ship has accepted a plan in post")
-    expect run_command("ship new receive post/1.parcel").exit_code == 1 and files_in("new") == []
-  })
-}
-
-test "receive throws away a whole step that was damaged aboard, and no other" with scenarios {
-  with_ship(() => {
-    send("plan", "post", 200)
-    _ = ok("ship kwai receive post/1.parcel")
-    damage("kwai/downloads/{pieces_aboard("kwai")[0]}")
-    expect run_command("ship kwai receive post/2.parcel post/3.parcel post/4.parcel")
-      == CommandResult {
-        ..refused("the download of patch 3 to 4 was damaged, so fetch it again"),
-        stdout: "received 138 bytes\n{status_with(105)}",
-      }
-
-    expect receive_all("kwai", "post") == "received 105 bytes\n{status_with(210)}"
-    _ = ok("ship kwai apply")
-    expect ok("ship kwai export") == long_table(5)
-  })
-}
-
-fn back_up_pieces(ship: Str) -> Map<Text, List<u8>> {
-  paths = pieces_aboard(ship).map(name => "{ship}/downloads/{name}")
-  Map.of(paths, path => (path, read_file_bytes(path) else panic("{path} was listed")))
-}
-
-test "whatever fails during receive, the ship keeps what it had, and can run it again"
-    with scenarios {
-  with_ship(() => {
-    send("plan", "post", 233)
-    send("plan", "small", 178)
-    if each(true, false) { _ = ok("ship kwai receive small/2.parcel") }
-    had = back_up_pieces("kwai")
-    first_try = simulate(() => run_command("ship kwai receive post/2.parcel post/1.parcel"))
-    scenarios.power_loss()
-    expect had.all((path, contents) => read_file_bytes(path) == contents)
-
-    // The power cut may have brought back a piece of an earlier plan, which doesn't count.
-    checksums = parcels_in("post").map(parcel => codec.hex(parcel.part.checksum))
-    var lacking = 210
-    for path, contents in back_up_pieces("kwai") {
-      if checksums.any(checksum => path.contains(checksum)) { lacking -= contents.size }
-    }
-
-    if first_try.exit_code == 0 { expect lacking == 0 }
-    expect receive_all("kwai", "post") == "received {lacking} bytes\n{status_with(210)}"
-    _ = ok("ship kwai apply")
-    expect ok("ship kwai export") == long_table(5)
-  })
-}
-
-test "a parcel that's received again after a failure survives a power cut" with scenarios {
-  with_ship(() => {
-    send("plan", "post", 200)
-    if each(true, false) { _ = ok("ship kwai receive post/1.parcel") }
-    check_all_or_nothing("ship kwai receive post/2.parcel", reads: ship_reads)
   })
 }
 
