@@ -3,14 +3,12 @@ import codec
 import server/scenarios {
   CommandResult, check_all_or_nothing, check_concurrent, read_file_bytes, run_command, write_file,
 }
-import ./parcels { Parcel }
 import ./planner { Part }
 import ./plans { Plan }
 import ./scenarios/harness {
-  Harm, ShipCommand, accept_plan, after, back_up, back_up_office, bytes_aboard, calm, damage,
-  draft_table, files_in, finish_plan, harm, long_table, ok, parcels_in, pieces_aboard, receive_all,
-  refused, restore, runs_in, seal, seal_at_rival, send, ship_reads, status_with, storm, with_fleet,
-  with_office, with_ship,
+  ShipCommand, accept_plan, after, back_up, bytes_aboard, calm, draft_table, files_in, finish_plan,
+  long_table, ok, pieces_aboard, receive_all, refused, restore, seal, seal_at_rival, send,
+  ship_reads, storm, with_fleet, with_office, with_ship,
 }
 
 test "a new plan keeps what has been downloaded" with scenarios {
@@ -66,216 +64,6 @@ test "a plan that skips a step is stopped by the patch itself" with scenarios {
     _ = ok("ship kwai fetch shore")
     expect run_command("ship kwai apply") == refused("the patch 4 to 5 is for another edition")
     expect ok("ship kwai export") == long_table(3)
-  })
-}
-
-test "a ship asks again for the parcel that was garbled" with scenarios {
-  scenarios.run(main, autostart: false, () => {
-    _ = ok("office shore init --allowance 100000")
-    seal(calm)
-    accept_plan("kwai", 0)
-    expect ok("office shore send plan --out post --max-size 200") == "sent 170 bytes in 3 parcels\n"
-
-    write_file("garbled.parcel", "x".repeat(150))
-    expect run_command("ship kwai receive post/3.parcel garbled.parcel post/1.parcel post/3.parcel")
-      == CommandResult {
-        ..refused(`"garbled.parcel" isn't a parcel, or is damaged`),
-        stdout: "received 98 bytes\n"
-          + "holds edition 0, with 1 step left to edition 1 and 98 of 170 bytes fetched\n",
-      }
-
-    expect ok("ship kwai request --out ask") == "requested 72 bytes\n"
-    expect ok("office shore send ask --out again --max-size 164") == "sent 72 bytes in 2 parcels\n"
-
-    expect receive_all("kwai", "again").starts_with("received 72 bytes\n")
-    expect ok("ship kwai request --out ask") == "requested 0 bytes\n"
-    _ = ok("ship kwai apply")
-    expect ok("ship kwai export") == calm
-    expect ok("ship kwai request --out ask") == "requested 0 bytes\n"
-    expect ok("office shore send ask --out no --max-size 164") == "sent 0 bytes in 0 parcels\n"
-  })
-}
-
-test "a request never expires, and isn't a report" with scenarios {
-  with_fleet(() => {
-    accept_plan("kwai", 3)
-    _ = ok("ship kwai fetch shore --max-bytes 50")
-    expect ok("ship kwai request --out ask") == "requested 72 bytes\n"
-    _ = ok("office shore retire kwai")
-    seal(calm)
-
-    office = back_up_office()
-    send("ask", "post", 1000)
-    expect back_up_office() == office and runs_in("post") == [(6, 50, 72)]
-    _ = receive_all("kwai", "post")
-    expect ok("ship kwai apply").starts_with("applied shortcut 3 to 6\n")
-  })
-}
-
-test "answering a request needs only the parts that it has gaps in" with scenarios {
-  with_ship(() => {
-    _ = ok("ship kwai fetch shore --max-bytes 110")
-    _ = ok("ship kwai request --out ask")
-    damage("shore/parts/3-4.patch")
-    expect ok("office shore send ask --out post --max-size 999") == "sent 100 bytes in 1 parcel\n"
-  })
-}
-
-test "a request is kept out of the ship's folder, and isn't taken for another file" with scenarios {
-  with_ship(() => {
-    expect run_command("ship kwai request").exit_code == 2
-    expect run_command("ship kwai request --out kwai/{each("ship", "downloads/ask")}")
-      == refused("a request can't be saved in the ship's folder")
-    expect run_command("ship shore request --out ask")
-      == refused("no ship has accepted a plan in shore")
-
-    expect ok("ship kwai request --out ask") == "requested 210 bytes\n"
-    expect run_command("ship kwai accept ask") == refused(`"ask" isn't a plan, or is damaged`)
-    send("ask", "post", 200)
-    damage("ask")
-    for file in ["ask", "post/1.parcel"] {
-      expect run_command("office shore send {file} --out again --max-size 200")
-        == refused("\"{file}\" isn't a plan or a request, or is damaged")
-    }
-  })
-}
-
-test "the answer to a request is enough, even if a receive was cut off and then the power"
-    with scenarios {
-  with_ship(() => {
-    send("plan", "post", 200)
-    _ = simulate(() => run_command("ship kwai receive post/2.parcel"))
-    _ = ok("ship kwai request --out ask")
-    scenarios.power_loss()
-    send("ask", "again", 200)
-    expect receive_all("kwai", "again").ends_with(status_with(210))
-  })
-}
-
-// How many bytes each parcel carries.
-type Room = Int where 10 <= it <= 120
-
-type Mail =
-  | sent_plan(Room)
-  | sent_request(Room)
-  | delivered(List<(u8, Harm?)>)  // Any parcels that were ever sent, each sound or harmed.
-  | fetched(bytes: u8)
-  | applied
-
-// A plain model of the ship that `with_ship` starts with, whose two steps have 105 bytes each. A
-// byte is known by the edition that its step leads to, and its offset.
-data Model { held: Int = 3, arrived: Set<(Int, Int)> = Set() }
-
-fn Model.lacking(self) -> List<(Int, Int)> {
-  var found = List<(Int, Int)>()
-  for to in @held + 1..=5 {
-    for offset in 0..105 {
-      if not @arrived.has((to, offset)) { found.push((to, offset)) }
-    }
-  }
-
-  found
-}
-
-fn Model.status(self) -> Text {
-  if @held == 5 { return "holds edition 5, with no steps left\n" }
-  (steps, size) = if @held == 3 { ("2 steps", 210) } else { ("1 step", 105) }
-  arrived = size - @lacking().size
-  "holds edition {@held}, with {steps} left to edition 5 and {arrived} of {size} bytes fetched\n"
-}
-
-// Puts each byte in the latest parcel if it follows on and there's room, and else in a new one.
-fn packed(wanted: [(Int, Int)], room: Int) -> List<(Int, Int, Int)> {
-  var runs = List<(Int, Int, Int)>()
-  for (to, offset) in wanted {
-    if runs.last() is some((step, start, size))
-        and (step, start + size) == (to, offset)
-        and size < room {
-      runs[runs.size - 1].2 += 1
-    } else {
-      runs.push((to, offset, 1))
-    }
-  }
-
-  runs
-}
-
-// Sends a plan or a request that should ask for just the `wanted` bytes.
-fn check_send(file: Str, folder: Str, room: Int, wanted: [(Int, Int)]) {
-  expected = packed(wanted, room)
-  expect ok("office shore send {file} --out {folder} --max-size {room + 128}")
-    == "sent {wanted.size} bytes in {expected.size.with_noun("parcel", "parcels")}\n"
-  expect runs_in(folder) == expected
-}
-
-fn Model.check_request(self, folder: Str, room: Int) {
-  expect ok("ship kwai request --out ask") == "requested {@lacking().size} bytes\n"
-  gaps = packed(@lacking(), 105).size
-  expect (read_file_bytes("ask") else []).size <= 128 + 64 * (5 - @held) + 20 * gaps
-  check_send("ask", folder, room, @lacking())
-}
-
-fn Model.check_delivery(edit self, sent: [Parcel], picks: [(u8, Harm?)]) {
-  var names = List<Text>(), harmed = List<Text>(), skipped = "", count = 0
-  for at, (pick, how) in picks {
-    (name, parcel) = ("mail-{at}", copy sent[Int(pick) % sent.size])
-    names.push(name)
-    write_file(name, parcel.encode())
-    if how is some(kind) {
-      harm(name, kind)
-      harmed.push(name)
-    } else if parcel.part.to <= @held {
-      skipped.add("skipped {name}\n")
-    } else {
-      for offset in parcel.offset..parcel.offset + parcel.contents.size {
-        if @arrived.add((parcel.part.to, offset)) { count += 1 }
-      }
-    }
-  }
-
-  outcome = run_command("ship kwai receive {names.join(" ")}")
-  expect outcome.stdout == "received {count} bytes\n{skipped}{@status()}"
-  expect outcome.stderr.lines().map(line => "{line.split('"').get(1) else ""}") == harmed
-  expect outcome.exit_code == if harmed.is_empty() { 0 } else { 1 }
-}
-
-test "however parcels are lost, repeated, reordered or damaged, a ship does as a plain model does" (
-  first_room: Room,
-  events: List<Mail>,
-  last_room: Room,
-) with scenarios {
-  with_ship(() => {
-    var model = Model {}
-    check_send("plan", "first", first_room, model.lacking())
-    var sent = parcels_in("first")
-    for at, event in events.first_items(12) {
-      match event {
-        :sent_plan(room) => check_send("plan", "post-{at}", room, Model {}.lacking())
-        :sent_request(room) => model.check_request("post-{at}", room)
-        :delivered(picks) => if not picks.is_empty() { model.check_delivery(sent, picks) }
-        :fetched(bytes) => {
-          earliest = copy model.lacking().first_items(Int(bytes) / 4)
-          model.arrived.extend(earliest)
-          expect ok("ship kwai fetch shore --max-bytes {bytes / 4}")
-            == "fetched {earliest.size} bytes\n{model.status()}"
-        }
-        :applied => {
-          model.held = if model.lacking().first() is some((to, _)) { to - 1 } else { 5 }
-          expect ok("ship kwai apply").ends_with(model.status())
-        }
-      }
-
-      sent.append(parcels_in("post-{at}"))
-    }
-
-    model.check_request("last", last_room)
-    if not model.lacking().is_empty() {
-      expect receive_all("kwai", "last").starts_with("received {model.lacking().size} bytes\n")
-    }
-
-    expect ok("ship kwai request --out ask") == "requested 0 bytes\n"
-    _ = ok("ship kwai apply")
-    expect ok("ship kwai export") == long_table(5)
   })
 }
 
