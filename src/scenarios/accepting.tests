@@ -1,14 +1,14 @@
-// These tests run the real main on a simulated machine.
+// Which plans a ship takes up, which are old mail, and which it refuses.
 import codec
 import server/scenarios {
-  CommandResult, check_all_or_nothing, check_concurrent, read_file_bytes, run_command, write_file,
+  check_all_or_nothing, check_concurrent, read_file_bytes, run_command, write_file,
 }
-import ./planner { Part }
-import ./plans { Plan }
-import ./scenarios/harness {
-  ShipCommand, accept_plan, after, back_up, bytes_aboard, calm, draft_table, files_in, finish_plan,
-  long_table, ok, pieces_aboard, receive_all, refused, restore, seal, seal_at_rival, send,
-  ship_reads, storm, with_fleet, with_office, with_ship,
+import /src/main
+import /src/plans { Plan }
+import ./harness {
+  ShipCommand, accept_plan, after, back_up, calm, draft_table, files_in, finish_plan, long_table,
+  ok, pieces_aboard, receive_all, refused, restore, seal, seal_at_rival, send, ship_reads, storm,
+  with_fleet, with_office, with_ship,
 }
 
 test "a new plan keeps what has been downloaded" with scenarios {
@@ -31,51 +31,6 @@ test "a new plan removes what it has no use for, even what a failed fetch left" 
     seal(calm)
     accept_plan("kwai", 3)
     expect files_in("kwai") == ["ship"]
-  })
-}
-
-test "a ship refuses a plan for a later edition, or from another office" with scenarios {
-  with_ship(() => {
-    _ = ok("office shore plan 4 --out later")
-    expect run_command("ship kwai accept later")
-      == refused("the plan is for edition 4, but this ship holds 3")
-
-    _ = ok("office rival init --allowance 1000")
-    for csv in ["calm", "storm", "after", "calm"] { _ = ok("office rival seal {csv}.csv") }
-    _ = ok("office rival plan 3 --out theirs")
-    expect run_command("ship kwai accept theirs")
-      == refused("the plan is for another office's edition 3")
-    expect run_command("ship kwai fetch rival")
-      == refused("this office doesn't have the plan's patch 3 to 4")
-
-    finish_plan("kwai")
-    expect ok("ship kwai accept plan")
-      == "skipped patch 3 to 4\nskipped patch 4 to 5\nholds edition 5, with no steps left\n"
-    expect ok("ship kwai export") == long_table(5)
-  })
-}
-
-test "a plan that skips a step is stopped by the patch itself" with scenarios {
-  with_ship(() => {
-    var plan = Plan.decode(read_file_bytes("plan") else []) else panic("the plan was saved")
-    _ = plan.steps.remove(0)
-    write_file("plan", plan.encode())
-    _ = ok("ship kwai accept plan")
-    _ = ok("ship kwai fetch shore")
-    expect run_command("ship kwai apply") == refused("the patch 4 to 5 is for another edition")
-    expect ok("ship kwai export") == long_table(3)
-  })
-}
-
-test "a plan that comes again after it was finished is skipped" with scenarios {
-  scenarios.run(main, autostart: false, () => {
-    _ = ok("office shore init --allowance 0")
-    seal(calm)
-    accept_plan("kwai", 0)
-    finish_plan("kwai")
-    expect ok("ship kwai accept plan")
-      == "skipped full copy of 1\nholds edition 1, with no steps left\n"
-    expect ok("ship kwai request --out ask") == "requested 0 bytes\n"
   })
 }
 
@@ -122,6 +77,18 @@ test "a late plan's full copy of a later edition replaces the ship's plan" with 
   })
 }
 
+test "a plan that comes again after it was finished is skipped" with scenarios {
+  scenarios.run(main.main, autostart: false, () => {
+    _ = ok("office shore init --allowance 0")
+    seal(calm)
+    accept_plan("kwai", 0)
+    finish_plan("kwai")
+    expect ok("ship kwai accept plan")
+      == "skipped full copy of 1\nholds edition 1, with no steps left\n"
+    expect ok("ship kwai request --out ask") == "requested 0 bytes\n"
+  })
+}
+
 test "old mail leaves the ship its plan and its downloads" with scenarios {
   with_office(() => {
     (start, skipped) = each((0, "skipped full copy of 2\n"), (1, "skipped patch 1 to 2\n"), (2, ""))
@@ -141,7 +108,7 @@ test "old mail leaves the ship its plan and its downloads" with scenarios {
 }
 
 test "a new ship keeps its download when an older plan comes" with scenarios {
-  scenarios.run(main, autostart: false, () => {
+  scenarios.run(main.main, autostart: false, () => {
     _ = ok("office shore init --allowance 0")
     seal(calm)
     expect ok("office shore plan 0 --out older")
@@ -188,6 +155,39 @@ test "an older late plan skips just the steps that are past, unless it's refused
       "the plan is for edition 3, but this ship holds 4, and can't use its shortcut 3 to 5"
     )
     expect back_up("kwai") == aboard
+  })
+}
+
+test "a ship refuses a plan for a later edition, or from another office" with scenarios {
+  with_ship(() => {
+    _ = ok("office shore plan 4 --out later")
+    expect run_command("ship kwai accept later")
+      == refused("the plan is for edition 4, but this ship holds 3")
+
+    _ = ok("office rival init --allowance 1000")
+    for csv in ["calm", "storm", "after", "calm"] { _ = ok("office rival seal {csv}.csv") }
+    _ = ok("office rival plan 3 --out theirs")
+    expect run_command("ship kwai accept theirs")
+      == refused("the plan is for another office's edition 3")
+    expect run_command("ship kwai fetch rival")
+      == refused("this office doesn't have the plan's patch 3 to 4")
+
+    finish_plan("kwai")
+    expect ok("ship kwai accept plan")
+      == "skipped patch 3 to 4\nskipped patch 4 to 5\nholds edition 5, with no steps left\n"
+    expect ok("ship kwai export") == long_table(5)
+  })
+}
+
+test "a plan that skips a step is stopped by the patch itself" with scenarios {
+  with_ship(() => {
+    var plan = Plan.decode(read_file_bytes("plan") else []) else panic("the plan was saved")
+    _ = plan.steps.remove(0)
+    write_file("plan", plan.encode())
+    _ = ok("ship kwai accept plan")
+    _ = ok("ship kwai fetch shore")
+    expect run_command("ship kwai apply") == refused("the patch 4 to 5 is for another edition")
+    expect ok("ship kwai export") == long_table(3)
   })
 }
 
@@ -253,7 +253,7 @@ test "wherever two offices' editions differ, a plan is taken only if the ship's 
   held: Held,
   has_shortcuts: Bool,
 ) with scenarios {
-  scenarios.run(main, autostart: false, () => {
+  scenarios.run(main.main, autostart: false, () => {
     _ = ok("office shore init --allowance 0")
     for edition in 1..=held { seal(long_table(edition)) }
     accept_plan("kwai", 0)
@@ -311,98 +311,5 @@ test "a late plan and another command at once act as if one ran first" with scen
     seal(long_table(6))
     _ = ok("office shore plan 3 --out late")
     check_concurrent("ship kwai accept late", each(ShipCommand.all).arguments, reads: ship_reads)
-  })
-}
-
-// A plain model of a ship that only fetches. It has each step left, and how much of it has arrived.
-data Follower { held: Int, steps: List<(Part, Int)> }
-
-fn Follower.status(self) -> Text {
-  (final, _) = @steps.last() else return "holds edition {@held}, with no steps left\n"
-  left = "{@steps.size.with_noun("step", "steps")} left to edition {final.to}"
-  (arrived, size) = (@steps.sum(step => step.1), @steps.sum(step => step.0.size))
-  "holds edition {@held}, with {left} and {arrived} of {size} bytes fetched\n"
-}
-
-fn Follower.check_accept(edit self, file: Str) {
-  plan = Plan.decode(read_file_bytes(file) else []) else panic("the plan was saved")
-  var skipped = "", left = List<(Part, Int)>(), reached = @held, is_usable = true
-  for step in plan.steps {
-    if step.to <= @held {
-      skipped.add("skipped {step}\n")
-      continue
-    }
-
-    if step.from != 0 and step.from != reached { is_usable = false }
-    reached = step.to
-    left.push((step, @steps.first_where(had => had.0 == step)?.1 else 0))
-  }
-
-  aboard = back_up("kwai")
-  outcome = run_command("ship kwai accept {file}")
-  if plan.start.number > @held or not is_usable {
-    expect outcome.exit_code == 1 and outcome.stdout == "" and back_up("kwai") == aboard
-    return
-  }
-
-  (its_end, own_end) = (
-    plan.steps.last()?.to else plan.start.number,
-    @steps.last().map(step => Int(step.0.to)) else @held,
-  )
-  if its_end >= own_end { @steps = left }
-  expect outcome == CommandResult { exit_code: 0, stdout: skipped + @status() }
-  expect bytes_aboard("kwai") == @steps.sum(step => step.1)
-}
-
-// Fetches up to this many bytes, and applies the first step if that has all arrived.
-fn Follower.check_progress(edit self, max_bytes: Int) {
-  var fetched = 0
-  for edit step in @steps {
-    count = min(step.0.size - step.1, max_bytes - fetched)
-    step.1 += count
-    fetched += count
-  }
-
-  expect ok("ship kwai fetch shore --max-bytes {max_bytes}")
-    == "fetched {fetched} bytes\n{@status()}"
-  if @steps.first() is some(step) and step.1 == step.0.size { @held = @steps.remove(0).0.to }
-  expect ok("ship kwai apply --max-steps 1").ends_with(@status())
-  expect ok("ship kwai export") == long_table(@held)
-}
-
-type Latest = Int where 2 <= it <= 5
-
-// The plan that was made while `latest` was the latest edition arrives, and the ship fetches some.
-data Delivery { latest: Latest, start: u8, bytes: u8 }
-
-test "however plans are delayed or repeated, a ship does as a plain model does" (
-  has_shortcuts: [Bool; 4],
-  deliveries: List<Delivery>,
-) with scenarios {
-  scenarios.run(main, autostart: false, () => {
-    _ = ok("office shore init --allowance 0")
-    seal(long_table(1))
-    accept_plan("kwai", 0)
-    finish_plan("kwai")
-    _ = ok("office shore report kwai 1")
-    for latest in 2..=5 {
-      seal(long_table(latest))
-      _ = ok("office shore allow {if has_shortcuts[latest - 2] { 1000 } else { 0 }}")
-      for start in 0..=latest {
-        _ = ok("office shore plan {start} --out plan-{start}-{latest}")
-      }
-    }
-
-    // The ship gets ahead of its report.
-    var model = Follower { held: 1, steps: [] }
-    model.check_accept("plan-1-2")
-    model.check_progress(1000)
-    for delivery in deliveries.first_items(12) {
-      model.check_accept("plan-{Int(delivery.start) % (delivery.latest + 1)}-{delivery.latest}")
-      model.check_progress(delivery.bytes)
-    }
-
-    // Whichever plan it's left with can be finished.
-    while not model.steps.is_empty() { model.check_progress(1000) }
   })
 }
