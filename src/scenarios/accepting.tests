@@ -6,9 +6,9 @@ import server/scenarios {
 import /src/main
 import /src/plans { Plan }
 import ./harness {
-  ShipCommand, accept_plan, after, back_up, calm, draft_table, files_in, finish_plan, long_table,
-  ok, pieces_aboard, receive_all, refused, restore, seal, seal_at_rival, send, ship_reads, storm,
-  with_fleet, with_office, with_ship,
+  ShipCommand, accept_plan, after, calm, draft_table, files_in, finish_plan, long_table, ok,
+  pieces_aboard, receive_all, refused, restore, seal, send, ship_reads, snapshot, storm, with_fleet,
+  with_office, with_ship,
 }
 
 test "a new plan keeps what has been downloaded" with scenarios {
@@ -100,10 +100,10 @@ test "old mail leaves the ship its plan and its downloads" with scenarios {
     accept_plan("kwai", 3)
     _ = ok("ship kwai fetch shore --max-bytes 50")
 
-    aboard = back_up("kwai")
+    aboard = snapshot("kwai")
     expect ok("ship kwai accept old")
       == "{skipped}holds edition 3, with 1 step left to edition 4 and 50 of 105 bytes fetched\n"
-    expect back_up("kwai") == aboard
+    expect snapshot("kwai") == aboard
   })
 }
 
@@ -133,9 +133,9 @@ test "a plan that ends before the ship's is old mail, even with no steps" with s
     accept_plan("kwai", 2)
     _ = ok("ship kwai fetch shore")
 
-    (aboard, status) = (back_up("kwai"), ok("ship kwai status"))
+    (aboard, status) = (snapshot("kwai"), ok("ship kwai status"))
     expect ok("ship kwai accept {each("full-copy", "no-steps")}") == status
-    expect back_up("kwai") == aboard
+    expect snapshot("kwai") == aboard
     expect ok("ship kwai apply").ends_with("holds edition 5, with no steps left\n")
   })
 }
@@ -149,12 +149,12 @@ test "an older late plan skips just the steps that are past, unless it's refused
     status = ok("ship kwai accept newer")
     expect status.ends_with(" to edition 6 and 45 of 210 bytes fetched\n")
 
-    aboard = back_up("kwai")
+    aboard = snapshot("kwai")
     expect ok("ship kwai accept plan") == "skipped patch 3 to 4\n{status}"
     expect run_command("ship kwai accept shortcut") == refused(
       "the plan is for edition 3, but this ship holds 4, and can't use its shortcut 3 to 5"
     )
-    expect back_up("kwai") == aboard
+    expect snapshot("kwai") == aboard
   })
 }
 
@@ -197,11 +197,11 @@ test "a late plan is refused if its shortcut passes over the ship's edition" wit
     accept_plan("aranui", 4)
     _ = ok("ship aranui fetch shore --max-bytes 50")
 
-    aboard = back_up("aranui")
+    aboard = snapshot("aranui")
     expect run_command("ship aranui accept late") == refused(
       "the plan is for edition 3, but this ship holds 4, and can't use its shortcut 3 to 6"
     )
-    expect back_up("aranui") == aboard
+    expect snapshot("aranui") == aboard
 
     finish_plan("aranui")
     expect ok("ship aranui accept late")
@@ -219,7 +219,7 @@ test "an earlier release's late plan from another office is taken, and stopped b
     with scenarios {
   with_ship_under_way(() => {
     _ = ok("office rival init --allowance 0")
-    for edition in 1..=5 { seal_at_rival(long_table(10 + edition)) }
+    for edition in 1..=5 { seal(long_table(10 + edition), office: "rival") }
 
     write_file("theirs", codec.from_base64(earlier_plan) else panic("it's base64"))
     _ = ok("ship kwai accept theirs")
@@ -235,14 +235,14 @@ test "another office's late plan is refused, and so is a rebuilt office's" with 
   with_ship_under_way(() => {
     // The rival has the same first three editions, as one that was rebuilt from a backup would.
     _ = ok("office rival init --allowance 0")
-    for csv in [calm, storm, long_table(3), draft_table(4)] { seal_at_rival(csv) }
-    if each(true, false) { seal_at_rival(draft_table(5)) }
+    for csv in [calm, storm, long_table(3), draft_table(4)] { seal(csv, office: "rival") }
+    if each(true, false) { seal(draft_table(5), office: "rival") }
     _ = ok("office rival plan {each(0, 3)} --out theirs")
 
-    aboard = back_up("kwai")
+    aboard = snapshot("kwai")
     expect run_command("ship kwai accept theirs")
       == refused("the plan is for another office's edition 4")
-    expect back_up("kwai") == aboard
+    expect snapshot("kwai") == aboard
   })
 }
 
@@ -258,11 +258,12 @@ test "wherever two offices' editions differ, a plan is taken only if the ship's 
     for edition in 1..=held { seal(long_table(edition)) }
     accept_plan("kwai", 0)
     finish_plan("kwai")
-    aboard = back_up("kwai")
+    aboard = snapshot("kwai")
 
     _ = ok("office rival init --allowance {if has_shortcuts { 1000 } else { 0 }}")
     for latest in 1..=5 {
-      seal_at_rival(if differs[latest - 1] { draft_table(latest) } else { long_table(latest) })
+      csv = if differs[latest - 1] { draft_table(latest) } else { long_table(latest) }
+      seal(csv, office: "rival")
       if latest == 1 { _ = ok("office rival report Taporo 1") }
       for start in 0..=min(held, latest) {
         steps = ok("office rival plan {start} --out theirs")
@@ -278,7 +279,7 @@ test "wherever two offices' editions differ, a plan is taken only if the ship's 
           restore(aboard)
         }
 
-        expect back_up("kwai") == aboard
+        expect snapshot("kwai") == aboard
       }
     }
   })

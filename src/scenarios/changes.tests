@@ -5,7 +5,7 @@ import server/scenarios {
   check_all_or_nothing, check_concurrent, read_file_bytes, remove_file, run_command, write_file,
 }
 import ./harness {
-  accept_plan, after, back_up_office, damage, files_in, finish_plan, long_table, ok, path_of, seal,
+  accept_plan, after, damage, files_in, finish_plan, long_table, ok, path_of, seal, snapshot,
   with_fleet, with_office,
 }
 
@@ -108,7 +108,7 @@ test "every change mends a shortcut or a full copy that it may not read" with sc
 
 test "whichever call fails, no change is stopped by a sound shortcut or full copy" with scenarios {
   with_fleet(() => {
-    intact = back_up_office()
+    intact = snapshot("shore")
     var calls = 0
     loop {
       scenarios.main_host().edit_disk(disk => disk.failing_calls = [calls])

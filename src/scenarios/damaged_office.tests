@@ -4,9 +4,9 @@ import /src/main
 import /src/planner { Part, total_size }
 import /src/plans { Plan }
 import ./harness {
-  Harm, accept_plan, after, back_up_office, bytes_aboard, calm, damage, files_in, finish_plan, harm,
-  large_table, long_table, ok, path_of, pieces_aboard, refused, restore, seal, storm, with_fleet,
-  with_office, with_ship,
+  Damage, accept_plan, after, bytes_aboard, calm, contents_of, damage, files_in, finish_plan,
+  large_table, long_table, ok, path_of, pieces_aboard, refused, restore, seal, snapshot, storm,
+  with_fleet, with_office, with_ship,
 }
 
 test "a ship doesn't pay for the office's damaged file" with scenarios {
@@ -33,7 +33,7 @@ test "damage in a later piece costs a resumed download nothing" with scenarios {
   with_office(() => {
     seal(large_table())
     accept_plan("aranui", 0)
-    whole = read_file_bytes("shore/parts/0-3.patch") else panic("the full copy is kept")
+    whole = contents_of("shore/parts/0-3.patch")
     damage("shore/parts/0-3.patch")
     _ = ok("ship aranui fetch shore --max-bytes 100000")
     expect ok("ship aranui fetch shore").starts_with("fetched {whole.size - 100_000} bytes\n")
@@ -77,12 +77,12 @@ test "the full copy of edition 1 is a sealed patch, so it can't be made again" w
   })
 }
 
-// Returns the harmed files that a step can't be fetched without, oldest first.
-fn files_in_the_way(step: Part, harmed: Set<Text>) -> List<Text> {
+// Returns the damaged files that a step can't be fetched without, oldest first.
+fn files_in_the_way(step: Part, damaged: Set<Text>) -> List<Text> {
   own = path_of(step.from, step.to)
-  if read_file_bytes(own) is not none and not harmed.has(own) { return [] }
+  if read_file_bytes(own) is not none and not damaged.has(own) { return [] }
   if step.to == step.from + 1 { return [own] }
-  List.filled_by(step.to, from => path_of(from, from + 1)).filter(path => harmed.has(path))
+  List.filled_by(step.to, from => path_of(from, from + 1)).filter(path => damaged.has(path))
 }
 
 // The allowance that gives each kind of plan from edition 3.
@@ -97,8 +97,8 @@ test "whichever of the office's parts are damaged, a ship gets no bad byte and l
   is_dropped: Bool,
   earlier_bytes: u8,
   max_bytes: u8?,
-  harm_to_last_step: Harm?,
-  other_harms: List<(u8, Harm)>,
+  damage_to_last_step: Damage?,
+  other_damage: List<(u8, Damage)>,
 ) with scenarios {
   with_fleet(() => {
     _ = ok("office shore allow {route.allowance}")
@@ -116,16 +116,16 @@ test "whichever of the office's parts are damaged, a ship gets no bad byte and l
     limit = if max_bytes is some(count) { "--max-bytes {count}" } else { "" }
     healthy = run_command("ship twin fetch shore {limit}")
 
-    backup = back_up_office()
+    backup = snapshot("shore")
     paths = backup.keys().filter(path => path.ends_with(".patch"))
-    var harms =
-      Map.of(other_harms.first_items(3), ((at, how)) => (paths[Int(at) % paths.size], how))
+    var damage_by_path =
+      Map.of(other_damage.first_items(3), ((at, how)) => (paths[Int(at) % paths.size], how))
     final = plan.steps[plan.steps.size - 1]
-    if harm_to_last_step is some(how) and not is_dropped {
-      harms[path_of(final.from, final.to)] = how
+    if damage_to_last_step is some(how) and not is_dropped {
+      damage_by_path[path_of(final.from, final.to)] = how
     }
 
-    for path, how in harms { harm(path, how) }
+    for path, how in damage_by_path { damage(path, how) }
 
     // The fetch stops at the first step that the twin got bytes of, and that has a file in its way.
     var in_the_way = List<Text>(), reached = had, end = 0
@@ -133,17 +133,22 @@ test "whichever of the office's parts are damaged, a ship gets no bad byte and l
       end += step.size
       goal = min(end, bytes_aboard("twin"))
       if goal <= reached { continue }
-      in_the_way = files_in_the_way(step, Set.of(harms.keys()))
+      in_the_way = files_in_the_way(step, Set.of(damage_by_path.keys()))
       if not in_the_way.is_empty() { break }
       reached = goal
     }
 
-    damaged = back_up_office()
+    office = snapshot("shore")
     outcome = run_command("ship kwai fetch shore {limit}")
-    expect back_up_office() == damaged
+    expect snapshot("shore") == office
     expect bytes_aboard("kwai") == reached
     if in_the_way.first() is some(path) {
-      problem = if harms[path] is :removed { ": no such file or folder" } else { " is damaged" }
+      problem = if damage_by_path[path] is :removed {
+        ": no such file or folder"
+      } else {
+        " is damaged"
+      }
+
       expect outcome == refused("\"{path}\"{problem}")
     } else {
       expect outcome == healthy and outcome.exit_code == 0

@@ -1,8 +1,8 @@
 // Downloading from the office's folder, which goes on working meanwhile.
 import server/scenarios { check_concurrent, read_file_bytes, remove_file, run_command }
 import ./harness {
-  accept_plan, after, calm, damage, files_in, finishes, large_table, long_table, ok, pieces_aboard,
-  seal, storm, with_fleet, with_office, with_ship,
+  accept_plan, after, calm, contents_of, damage, files_in, finishes, large_table, long_table, ok,
+  pieces_aboard, seal, storm, with_fleet, with_office, with_ship,
 }
 
 test "a ship catches up a little at a time" with scenarios {
@@ -52,7 +52,7 @@ test "an interrupted download repeats at most 64 KiB" with scenarios {
     accept_plan("aranui", 0)
 
     // The ship's disk fills up, once this many bytes have arrived.
-    whole = read_file_bytes("shore/parts/0-3.patch") else panic("the full copy is kept")
+    whole = contents_of("shore/parts/0-3.patch")
     arrived = each(65_537, 131_071, whole.size - 1)
     room = scenarios.main_host().edit_disk(disk => replace(edit disk.free_bytes, arrived))
     interrupted = run_command("ship aranui fetch shore")

@@ -43,14 +43,10 @@ pub fn finishes(arguments: Str) -> Bool {
   scenarios.start_command(arguments).wait_for_exit(1m) == 0
 }
 
-pub fn seal(csv: Str) {
+// Leaves the table in next.csv, so that a test can seal it again.
+pub fn seal(csv: Str, office: Str = "shore") {
   write_file("next.csv", csv)
-  _ = ok("office shore seal next.csv")
-}
-
-pub fn seal_at_rival(csv: Str) {
-  write_file("rival.csv", csv)
-  _ = ok("office rival seal rival.csv")
+  _ = ok("office {office} seal next.csv")
 }
 
 pub fn accept_plan(ship: Str, held: Int) {
@@ -89,6 +85,8 @@ pub fn files_in(folder: Str) -> List<Text> {
   paths.filter_map(path => path.strip_prefix("{folder}/").map(name => "{name}")).sorted()
 }
 
+pub fn contents_of(path: Str) -> List<u8> { read_file_bytes(path) else panic("{path} is missing") }
+
 pub fn path_of(from: Int, to: Int) -> Text { "shore/parts/{from}-{to}.patch" }
 
 pub fn pieces_aboard(ship: Str) -> List<Text> {
@@ -102,7 +100,7 @@ pub fn bytes_aboard(ship: Str) -> Int {
 // Returns the parcels that were sent to a folder, in the order of their numbers.
 pub fn parcels_in(folder: Str) -> List<Parcel> {
   List.filled_by(files_in(folder).size, at => {
-    file = read_file_bytes("{folder}/{at + 1}.parcel") else panic("they're numbered from 1")
+    file = contents_of("{folder}/{at + 1}.parcel")
     Parcel.decode(file) else panic("a parcel is sound when it's sent")
   })
 }
@@ -132,28 +130,23 @@ pub fn least_bytes_on_disk(held: Int, latest: Int) -> Int {
   least[latest]
 }
 
-pub fn back_up(folder: Str) -> Map<Text, List<u8>> {
-  paths = files_in(folder).map(name => "{folder}/{name}")
-  Map.of(paths, path => (path, read_file_bytes(path) else panic("{path} was listed")))
+pub type Snapshot = Map<Text, List<u8>>
+
+// Returns each of a folder's files by its path, to be compared later or restored as a backup.
+pub fn snapshot(folder: Str) -> Snapshot {
+  Map.of(files_in(folder), name => ("{folder}/{name}", contents_of("{folder}/{name}")))
 }
 
-pub fn back_up_office() -> Map<Text, List<u8>> { back_up("shore") }
-
-pub fn restore(backup: Map<Text, List<u8>>) {
+pub fn restore(backup: Snapshot) {
   for path, contents in backup { write_file(path, contents) }
 }
 
-pub fn damage(path: Str) {
-  var contents = read_file_bytes(path) else panic("{path} is missing")
-  contents[contents.size / 2] ^= 1
-  write_file(path, contents)
-}
+pub type Damage = altered(at: u32) | shortened(to: u16) | lengthened | removed
 
-pub type Harm = altered(at: u16) | shortened(to: u16) | lengthened | removed
-
-pub fn harm(path: Str, how: Harm) {
-  var contents = read_file_bytes(path) else panic("{path} is missing")
-  match how {
+// Unless it's told how, it flips a bit in the middle of the file.
+pub fn damage(path: Str, how: Damage? = none) {
+  var contents = contents_of(path)
+  match how else Damage.altered(u32(contents.size / 2)) {
     :altered(at) => contents[Int(at) % contents.size] ^= 1
     :shortened(to) => contents.truncate(Int(to) % contents.size)
     :lengthened => contents.push(0)

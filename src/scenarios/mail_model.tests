@@ -1,7 +1,7 @@
 // The mail as a whole, against a plain model that knows each byte.
 import server/scenarios { read_file_bytes, run_command, write_file }
 import /src/parcels { Parcel }
-import ./harness { Harm, harm, long_table, ok, parcels_in, receive_all, runs_in, with_ship }
+import ./harness { Damage, damage, long_table, ok, parcels_in, receive_all, runs_in, with_ship }
 
 // How many bytes each parcel carries.
 type Room = Int where 10 <= it <= 120
@@ -9,7 +9,7 @@ type Room = Int where 10 <= it <= 120
 type Mail =
   | sent_plan(Room)
   | sent_request(Room)
-  | delivered(List<(u8, Harm?)>)  // Any parcels that were ever sent, each sound or harmed.
+  | delivered(List<(u8, Damage?)>)  // Any parcels that were ever sent, each sound or damaged.
   | fetched(bytes: u8)
   | applied
 
@@ -66,15 +66,15 @@ fn Model.check_request(self, folder: Str, room: Int) {
   check_send("ask", folder, room, @lacking())
 }
 
-fn Model.check_delivery(edit self, sent: [Parcel], picks: [(u8, Harm?)]) {
-  var names = List<Text>(), harmed = List<Text>(), skipped = "", count = 0
+fn Model.check_delivery(edit self, sent: [Parcel], picks: [(u8, Damage?)]) {
+  var names = List<Text>(), damaged = List<Text>(), skipped = "", count = 0
   for at, (pick, how) in picks {
     (name, parcel) = ("mail-{at}", copy sent[Int(pick) % sent.size])
     names.push(name)
     write_file(name, parcel.encode())
     if how is some(kind) {
-      harm(name, kind)
-      harmed.push(name)
+      damage(name, kind)
+      damaged.push(name)
     } else if parcel.part.to <= @held {
       skipped.add("skipped {name}\n")
     } else {
@@ -86,8 +86,8 @@ fn Model.check_delivery(edit self, sent: [Parcel], picks: [(u8, Harm?)]) {
 
   outcome = run_command("ship kwai receive {names.join(" ")}")
   expect outcome.stdout == "received {count} bytes\n{skipped}{@status()}"
-  expect outcome.stderr.lines().map(line => "{line.split('"').get(1) else ""}") == harmed
-  expect outcome.exit_code == if harmed.is_empty() { 0 } else { 1 }
+  expect outcome.stderr.lines().map(line => "{line.split('"').get(1) else ""}") == damaged
+  expect outcome.exit_code == if damaged.is_empty() { 0 } else { 1 }
 }
 
 test "however parcels are lost, repeated, reordered or damaged, a ship does as a plain model does" (

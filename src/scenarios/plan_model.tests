@@ -3,7 +3,7 @@ import server/scenarios { CommandResult, read_file_bytes, run_command }
 import /src/main
 import /src/planner { Part }
 import /src/plans { Plan }
-import ./harness { accept_plan, back_up, bytes_aboard, finish_plan, long_table, ok, seal }
+import ./harness { accept_plan, bytes_aboard, finish_plan, long_table, ok, seal, snapshot }
 
 // A plain model of a ship that only fetches. It has each step left, and how much of it has arrived.
 data Follower { held: Int, steps: List<(Part, Int)> }
@@ -29,10 +29,10 @@ fn Follower.check_accept(edit self, file: Str) {
     left.push((step, @steps.first_where(had => had.0 == step)?.1 else 0))
   }
 
-  aboard = back_up("kwai")
+  aboard = snapshot("kwai")
   outcome = run_command("ship kwai accept {file}")
   if plan.start.number > @held or not is_usable {
-    expect outcome.exit_code == 1 and outcome.stdout == "" and back_up("kwai") == aboard
+    expect outcome.exit_code == 1 and outcome.stdout == "" and snapshot("kwai") == aboard
     return
   }
 

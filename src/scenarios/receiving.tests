@@ -5,7 +5,7 @@ import server/scenarios {
 }
 import ./harness {
   accept_plan, damage, files_in, long_table, ok, parcels_in, pieces_aboard, receive_all, refused,
-  seal, send, ship_reads, status_with, storm, with_office, with_ship,
+  seal, send, ship_reads, snapshot, status_with, storm, with_office, with_ship,
 }
 
 test "a ship keeps the bytes that it lacks, beyond a gap or in a later step" with scenarios {
@@ -99,18 +99,13 @@ test "receive throws away a whole step that was damaged aboard, and no other" wi
   })
 }
 
-fn back_up_pieces(ship: Str) -> Map<Text, List<u8>> {
-  paths = pieces_aboard(ship).map(name => "{ship}/downloads/{name}")
-  Map.of(paths, path => (path, read_file_bytes(path) else panic("{path} was listed")))
-}
-
 test "whatever fails during receive, the ship keeps what it had, and can run it again"
     with scenarios {
   with_ship(() => {
     send("plan", "post", 233)
     send("plan", "small", 178)
     if each(true, false) { _ = ok("ship kwai receive small/2.parcel") }
-    had = back_up_pieces("kwai")
+    had = snapshot("kwai/downloads")
     first_try = simulate(() => run_command("ship kwai receive post/2.parcel post/1.parcel"))
     scenarios.power_loss()
     expect had.all((path, contents) => read_file_bytes(path) == contents)
@@ -118,8 +113,9 @@ test "whatever fails during receive, the ship keeps what it had, and can run it 
     // The power cut may have brought back a piece of an earlier plan, which doesn't count.
     checksums = parcels_in("post").map(parcel => codec.hex(parcel.part.checksum))
     var lacking = 210
-    for path, contents in back_up_pieces("kwai") {
-      if checksums.any(checksum => path.contains(checksum)) { lacking -= contents.size }
+    for path, contents in snapshot("kwai/downloads") {
+      is_in_plan = checksums.any(checksum => path.contains(checksum))
+      if is_in_plan and path.ends_with(".piece") { lacking -= contents.size }
     }
 
     if first_try.exit_code == 0 { expect lacking == 0 }

@@ -2,8 +2,8 @@
 import server/scenarios { CommandResult, run_command, write_file }
 import /src/main
 import ./harness {
-  accept_plan, back_up_office, calm, damage, ok, receive_all, refused, runs_in, seal, send,
-  status_with, with_fleet, with_ship,
+  accept_plan, calm, damage, ok, receive_all, refused, runs_in, seal, send, snapshot, status_with,
+  with_fleet, with_ship,
 }
 
 test "a ship asks again for the parcel that was garbled" with scenarios {
@@ -41,9 +41,9 @@ test "a request never expires, and isn't a report" with scenarios {
     _ = ok("office shore retire kwai")
     seal(calm)
 
-    office = back_up_office()
+    office = snapshot("shore")
     send("ask", "post", 1000)
-    expect back_up_office() == office and runs_in("post") == [(6, 50, 72)]
+    expect snapshot("shore") == office and runs_in("post") == [(6, 50, 72)]
     _ = receive_all("kwai", "post")
     expect ok("ship kwai apply").starts_with("applied shortcut 3 to 6\n")
   })

@@ -1,18 +1,14 @@
 // Copying a backup over the office's folder.
-import server/scenarios { CommandResult, read_file_bytes, remove_file, run_command, write_file }
+import server/scenarios { CommandResult, remove_file, run_command, write_file }
 import /src/main
 import ./harness {
-  Harm, after, back_up_office, calm, damage, draft_table, files_in, harm, least_bytes_on_disk,
-  long_table, ok, path_of, planned_bytes, refused, restore, seal, storm, with_office,
-}
-
-fn back_up_catalog() -> List<u8> {
-  read_file_bytes("shore/catalog") else panic("an office has a catalog")
+  Damage, Snapshot, after, calm, contents_of, damage, draft_table, files_in, least_bytes_on_disk,
+  long_table, ok, path_of, planned_bytes, refused, restore, seal, snapshot, storm, with_office,
 }
 
 test "restoring an older catalog loses no sealed edition" with scenarios {
   with_office(() => {
-    backup = back_up_catalog()
+    backup = contents_of("shore/catalog")
     seal(after)
     write_file("shore/catalog", backup)
     _ = ok("office shore report Kwai 1")
@@ -23,7 +19,7 @@ test "restoring an older catalog loses no sealed edition" with scenarios {
 
 test "an older catalog isn't taken for the latest, or mended from a damaged patch" with scenarios {
   with_office(() => {
-    backup = back_up_catalog()
+    backup = contents_of("shore/catalog")
     seal(after)
     write_file("shore/catalog", backup)
     for command in ["status", "export", "plan 2"] {
@@ -32,7 +28,7 @@ test "an older catalog isn't taken for the latest, or mended from a damaged patc
       )
     }
 
-    intact = read_file_bytes("shore/parts/2-3.patch") else panic("it was sealed")
+    intact = contents_of("shore/parts/2-3.patch")
     for at in 0..intact.size {
       var altered = copy intact
       altered[at] ^= 1
@@ -53,9 +49,9 @@ test "an office with no mark of its latest edition works, and gets one" with sce
 
 test "a damaged mark is mended, unless a restored catalog needs it" with scenarios {
   with_office(() => {
-    backup = back_up_catalog()
+    backup = contents_of("shore/catalog")
     seal(after)
-    intact = back_up_office()
+    intact = snapshot("shore")
     damage("shore/latest-3")
     if each(true, false) {
       write_file("shore/catalog", backup)
@@ -66,21 +62,21 @@ test "a damaged mark is mended, unless a restored catalog needs it" with scenari
     }
 
     _ = ok("office shore allow 1000")
-    expect back_up_office() == intact
+    expect snapshot("shore") == intact
   })
 }
 
-test "an earlier release's mark brings its edition back, even with no sound full copy" (how: Harm)
+test "an earlier release's mark brings its edition back, even with no sound full copy" (how: Damage)
     with scenarios {
   with_office(() => {
-    backup = back_up_catalog()
+    backup = contents_of("shore/catalog")
     seal(after)
-    intact = back_up_office()
+    intact = snapshot("shore")
     write_file("shore/catalog", backup)
     write_file("shore/latest-3", "")
-    harm(path_of(0, 3), how)
+    damage(path_of(0, 3), how)
     _ = ok("office shore allow 1000")
-    expect back_up_office() == intact
+    expect snapshot("shore") == intact
   })
 }
 
@@ -91,7 +87,7 @@ test "whichever backup is copied over the office, no edition is lost or numbered
 ) with scenarios {
   scenarios.run(main.main, autostart: false, () => {
     _ = ok("office shore init --allowance 1000")
-    var latest = 0, backup = back_up_office()
+    var latest = 0, backup = snapshot("shore")
     for event in events.first_items(20) {
       match event {
         :sealed => {
@@ -99,7 +95,7 @@ test "whichever backup is copied over the office, no edition is lost or numbered
           seal(long_table(latest))
         }
         :reported => _ = ok("office shore report Kwai {latest / 2}")
-        :backed_up => backup = back_up_office()
+        :backed_up => backup = snapshot("shore")
         :restored_catalog => write_file("shore/catalog", backup["shore/catalog"])
         :restored_every_file => restore(backup)
       }
@@ -117,7 +113,7 @@ test "whichever backup is copied over the office, no edition is lost or numbered
 test "whatever failed in its seal, an edition that was announced outlasts an older catalog"
     with scenarios {
   with_office(() => {
-    backup = back_up_catalog()
+    backup = contents_of("shore/catalog")
     sealing = simulate(() => run_command("office shore seal after.csv"))
     was_announced = sealing.exit_code == 0 or ok("office shore plan 2").contains("2 to 3")
     scenarios.power_loss()
@@ -144,15 +140,15 @@ test "a restore doesn't pass off a failed seal's draft as a sealed edition" with
     _ = ok("office shore init --allowance 0")
     seal(long_table(1))
     fail_to_seal(draft_table(2))
-    backup = back_up_office()
+    backup = snapshot("shore")
     latest = each(2, 3)
     for edition in 2..=latest { seal(long_table(edition)) }
-    sealed = back_up_office()
+    sealed = snapshot("shore")
 
     restore(backup)
-    restored = back_up_office()
+    restored = snapshot("shore")
     expect run_command("office shore report Kwai 1") == never_sealed(2)
-    expect back_up_office() == restored
+    expect snapshot("shore") == restored
 
     write_file(path_of(1, 2), sealed[path_of(1, 2)])
     _ = ok("office shore report Kwai 1")
@@ -172,15 +168,15 @@ test "whatever backups hold, a change takes back just what was sealed, or names 
 ) with scenarios {
   scenarios.run(main.main, autostart: false, () => {
     _ = ok("office shore init --allowance 1000")
-    var backups = List<Map<Text, List<u8>>>()
+    var backups = List<Snapshot>()
     for held, day in days {
       _ = ok("office shore report Kwai {held / 2}")
       if day.has_draft { fail_to_seal(draft_table(held + 1)) }
-      if day.is_restored { backups.push(back_up_office()) }
+      if day.is_restored { backups.push(snapshot("shore")) }
       seal(long_table(held + 1))
     }
 
-    sealed = back_up_office()
+    sealed = snapshot("shore")
     if is_earlier_release { write_file("shore/latest-4", "") }
     if is_newest_first { backups.reverse() }
     for backup in backups { restore(backup) }
@@ -188,11 +184,11 @@ test "whatever backups hold, a change takes back just what was sealed, or names 
     // Each patch that was replaced is named in turn, until it's put back.
     for edition in 1..=4 {
       path = path_of(edition - 1, edition)
-      restored = back_up_office()
+      restored = snapshot("shore")
       if restored[path] == sealed[path] { continue }
       for change in ["seal next.csv", "report Kwai 0", "retire Kwai", "allow 0"] {
         outcome = run_command("office shore {change}")
-        expect outcome == never_sealed(edition) and back_up_office() == restored
+        expect outcome == never_sealed(edition) and snapshot("shore") == restored
       }
 
       write_file(path, sealed[path])
@@ -208,13 +204,13 @@ test "whatever backups hold, a change takes back just what was sealed, or names 
 test "however a draft's seal was cut off, a backup of it changes no sealed edition" with scenarios {
   with_office(() => {
     _ = simulate(() => run_command("office shore seal calm.csv"))
-    (backup, is_listed) = (back_up_office(), ok("office shore export") == calm)
+    (backup, is_listed) = (snapshot("shore"), ok("office shore export") == calm)
     scenarios.power_loss()
     has_lasted = ok("office shore export") == calm
     seal(after)
     restore(backup)
 
-    restored = back_up_office()
+    restored = snapshot("shore")
     if has_lasted or not backup.has(path_of(2, 3)) {
       _ = ok("office shore report Kwai 1")
       expect ok("office shore export 3") == if has_lasted { calm } else { after }
@@ -225,10 +221,10 @@ test "however a draft's seal was cut off, a backup of it changes no sealed editi
           == refused("the catalog in shore lists a shore/parts/2-3.patch that was never sealed")
       }
 
-      expect back_up_office() == restored
+      expect snapshot("shore") == restored
     } else {
       expect run_command("office shore report Kwai 1") == never_sealed(3)
-      expect back_up_office() == restored
+      expect snapshot("shore") == restored
     }
   })
 }

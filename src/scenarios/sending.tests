@@ -1,8 +1,8 @@
 // Packing parts into parcels.
 import server/scenarios { check_concurrent, read_file_bytes, run_command, write_file }
 import ./harness {
-  after, back_up_office, calm, damage, files_in, finishes, large_table, ok, parcels_in, path_of,
-  planned_bytes, refused, runs_in, seal, with_fleet, with_office, with_ship,
+  after, calm, damage, files_in, finishes, large_table, ok, parcels_in, path_of, planned_bytes,
+  refused, runs_in, seal, snapshot, with_fleet, with_office, with_ship,
 }
 
 test "a plan is sent in step order and then byte order, in parcels that fit" with scenarios {
@@ -44,7 +44,7 @@ test "send needs both options, room for a byte, and an empty folder of its own" 
       expect run_command("office shore send plan {options}").exit_code == 2
     }
 
-    office = back_up_office()
+    office = snapshot("shore")
     for out in ["shore", "shore/post", "kwai/../shore/parts/post"] {
       expect run_command("office shore send plan --out {out} --max-size 200")
         == refused("parcels can't be saved in the office's folder")
@@ -53,7 +53,7 @@ test "send needs both options, room for a byte, and an empty folder of its own" 
     write_file("post/.note", "")
     expect run_command("office shore send plan --out post --max-size 200")
       == refused("parcels need an empty folder, and post isn't one")
-    expect files_in("post") == [".note"] and back_up_office() == office
+    expect files_in("post") == [".note"] and snapshot("shore") == office
   })
 }
 
@@ -63,9 +63,9 @@ test "a dropped or damaged part is made again for send, to the same parcels" wit
     _ = ok("office shore plan {held} --out plan")
     healthy = ok("office shore send plan --out healthy --max-size 200")
     if each(true, false) { damage(path) } else { seal(calm) }
-    office = back_up_office()
+    office = snapshot("shore")
     expect ok("office shore send plan --out post --max-size 200") == healthy
-    expect parcels_in("post") == parcels_in("healthy") and back_up_office() == office
+    expect parcels_in("post") == parcels_in("healthy") and snapshot("shore") == office
   })
 }
 
