@@ -1,14 +1,10 @@
 // Which plans a ship takes up, which are old mail, and which it refuses.
 import codec
-import server/scenarios {
-  check_all_or_nothing, check_concurrent, read_file_bytes, run_command, write_file,
-}
-import /src/main
-import /src/plans { Plan }
+import server/scenarios { check_all_or_nothing, check_concurrent, run_command, write_file }
 import ./harness {
   ShipCommand, accept_plan, after, calm, draft_table, files_in, finish_plan, long_table, ok,
-  pieces_aboard, receive_all, refused, restore, seal, send, ship_reads, snapshot, storm, with_fleet,
-  with_office, with_ship,
+  pieces_aboard, read_plan, receive_all, refused, restore, seal, send, ship_reads, snapshot, storm,
+  with_empty_office, with_fleet, with_office, with_ship,
 }
 
 test "a new plan keeps what has been downloaded" with scenarios {
@@ -78,8 +74,7 @@ test "a late plan's full copy of a later edition replaces the ship's plan" with 
 }
 
 test "a plan that comes again after it was finished is skipped" with scenarios {
-  scenarios.run(main.main, autostart: false, () => {
-    _ = ok("office shore init --allowance 0")
+  with_empty_office(allowance: 0, () => {
     seal(calm)
     accept_plan("kwai", 0)
     finish_plan("kwai")
@@ -108,8 +103,7 @@ test "old mail leaves the ship its plan and its downloads" with scenarios {
 }
 
 test "a new ship keeps its download when an older plan comes" with scenarios {
-  scenarios.run(main.main, autostart: false, () => {
-    _ = ok("office shore init --allowance 0")
+  with_empty_office(allowance: 0, () => {
     seal(calm)
     expect ok("office shore plan 0 --out older")
       == "edition 0 to 1: 170 bytes in 1 step\n  full copy of 1: 170 bytes\n"
@@ -181,7 +175,7 @@ test "a ship refuses a plan for a later edition, or from another office" with sc
 
 test "a plan that skips a step is stopped by the patch itself" with scenarios {
   with_ship(() => {
-    var plan = Plan.decode(read_file_bytes("plan") else []) else panic("the plan was saved")
+    var plan = read_plan("plan")
     _ = plan.steps.remove(0)
     write_file("plan", plan.encode())
     _ = ok("ship kwai accept plan")
@@ -253,8 +247,7 @@ test "wherever two offices' editions differ, a plan is taken only if the ship's 
   held: Held,
   has_shortcuts: Bool,
 ) with scenarios {
-  scenarios.run(main.main, autostart: false, () => {
-    _ = ok("office shore init --allowance 0")
+  with_empty_office(allowance: 0, () => {
     for edition in 1..=held { seal(long_table(edition)) }
     accept_plan("kwai", 0)
     finish_plan("kwai")

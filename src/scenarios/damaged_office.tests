@@ -1,17 +1,14 @@
 // Fetching from an office whose parts are damaged.
 import server/scenarios { read_file_bytes, run_command, write_file }
-import /src/main
 import /src/planner { Part, total_size }
-import /src/plans { Plan }
 import ./harness {
   Damage, accept_plan, after, bytes_aboard, calm, contents_of, damage, files_in, finish_plan,
-  large_table, long_table, ok, path_of, pieces_aboard, refused, restore, seal, snapshot, storm,
-  with_fleet, with_office, with_ship,
+  large_table, long_table, ok, path_of, pieces_aboard, read_plan, refused, restore, seal, snapshot,
+  storm, with_empty_office, with_fleet, with_office, with_ship,
 }
 
 test "a ship doesn't pay for the office's damaged file" with scenarios {
-  scenarios.run(main.main, autostart: false, () => {
-    _ = ok("office shore init --allowance 100000")
+  with_empty_office(allowance: 100000, () => {
     for csv in [calm, after] { seal(csv) }
     for ship in ["kwai", "aranui"] { accept_plan(ship, 0) }
 
@@ -67,8 +64,7 @@ test "a ship keeps what it has while a sealed patch is damaged, and then carries
 }
 
 test "the full copy of edition 1 is a sealed patch, so it can't be made again" with scenarios {
-  scenarios.run(main.main, autostart: false, () => {
-    _ = ok("office shore init --allowance 1000")
+  with_empty_office(allowance: 1000, () => {
     seal(calm)
     accept_plan("kwai", 0)
     if each(true, false) { seal(storm) }
@@ -103,15 +99,13 @@ test "whichever of the office's parts are damaged, a ship gets no bad byte and l
   with_fleet(() => {
     _ = ok("office shore allow {route.allowance}")
     accept_plan("kwai", 3)
-    plan = Plan.decode(read_file_bytes("plan") else []) else panic("the plan was saved")
+    plan = read_plan("plan")
     if is_dropped { seal(calm) }
     _ = ok("ship kwai fetch shore --max-bytes {earlier_bytes}")
     had = bytes_aboard("kwai")
 
     // A twin of the ship fetches while the office is still healthy.
-    for name in files_in("kwai") {
-      write_file("twin/{name}", read_file_bytes("kwai/{name}") else [])
-    }
+    for name in files_in("kwai") { write_file("twin/{name}", contents_of("kwai/{name}")) }
 
     limit = if max_bytes is some(count) { "--max-bytes {count}" } else { "" }
     healthy = run_command("ship twin fetch shore {limit}")

@@ -110,10 +110,13 @@ pub fn runs_in(folder: Str) -> List<(Int, Int, Int)> {
   parcels_in(folder).map(parcel => (Int(parcel.part.to), Int(parcel.offset), parcel.contents.size))
 }
 
+pub fn read_plan(path: Str) -> Plan {
+  Plan.decode(contents_of(path)) else panic("{path} isn't a plan")
+}
+
 pub fn planned_bytes(held: Int) -> Int {
   _ = ok("office shore plan {held} --out plan")
-  plan = Plan.decode(read_file_bytes("plan") else []) else panic("the plan was saved")
-  plan.steps.sum(step => step.size)
+  read_plan("plan").steps.sum(step => step.size)
 }
 
 // Returns the fewest bytes that take a ship to the latest edition, by the sizes of the files alone.
@@ -156,11 +159,18 @@ pub fn damage(path: Str, how: Damage? = none) {
   write_file(path, contents)
 }
 
-// Starts with an office that has sealed `calm` and then `storm`.
-pub fn with_office(scene: fn()) {
+// Starts with an office that has sealed nothing, and with calm.csv, storm.csv and after.csv.
+pub fn with_empty_office(allowance: Int, scene: fn()) {
   files = [("calm.csv", calm.bytes), ("storm.csv", storm.bytes), ("after.csv", after.bytes)]
   scenarios.run(main.main, autostart: false, files: files, () => {
-    _ = ok("office shore init --allowance 1000")
+    expect ok("office shore init --allowance {allowance}") == "started an office\n"
+    scene()
+  })
+}
+
+// Starts with an office that has sealed `calm` and then `storm`.
+pub fn with_office(scene: fn()) {
+  with_empty_office(allowance: 1000, () => {
     _ = ok("office shore seal calm.csv")
     _ = ok("office shore seal storm.csv")
     scene()

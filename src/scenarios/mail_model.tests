@@ -1,7 +1,9 @@
 // The mail as a whole, against a plain model that knows each byte.
-import server/scenarios { read_file_bytes, run_command, write_file }
+import server/scenarios { run_command, write_file }
 import /src/parcels { Parcel }
-import ./harness { Damage, damage, long_table, ok, parcels_in, receive_all, runs_in, with_ship }
+import ./harness {
+  Damage, contents_of, damage, long_table, ok, parcels_in, receive_all, runs_in, with_ship,
+}
 
 // How many bytes each parcel carries.
 type Room = Int where 10 <= it <= 120
@@ -62,7 +64,7 @@ fn check_send(file: Str, folder: Str, room: Int, wanted: [(Int, Int)]) {
 fn Model.check_request(self, folder: Str, room: Int) {
   expect ok("ship kwai request --out ask") == "requested {@lacking().size} bytes\n"
   gaps = packed(@lacking(), 105).size
-  expect (read_file_bytes("ask") else []).size <= 128 + 64 * (5 - @held) + 20 * gaps
+  expect contents_of("ask").size <= 128 + 64 * (5 - @held) + 20 * gaps
   check_send("ask", folder, room, @lacking())
 }
 

@@ -1,9 +1,10 @@
 // Plans that come late or twice, against a plain model that knows each step.
-import server/scenarios { CommandResult, read_file_bytes, run_command }
-import /src/main
+import server/scenarios { CommandResult, run_command }
 import /src/planner { Part }
-import /src/plans { Plan }
-import ./harness { accept_plan, bytes_aboard, finish_plan, long_table, ok, seal, snapshot }
+import ./harness {
+  accept_plan, bytes_aboard, finish_plan, long_table, ok, read_plan, seal, snapshot,
+  with_empty_office,
+}
 
 // A plain model of a ship that only fetches. It has each step left, and how much of it has arrived.
 data Follower { held: Int, steps: List<(Part, Int)> }
@@ -16,7 +17,7 @@ fn Follower.status(self) -> Text {
 }
 
 fn Follower.check_accept(edit self, file: Str) {
-  plan = Plan.decode(read_file_bytes(file) else []) else panic("the plan was saved")
+  plan = read_plan(file)
   var skipped = "", left = List<(Part, Int)>(), reached = @held, is_usable = true
   for step in plan.steps {
     if step.to <= @held {
@@ -70,8 +71,7 @@ test "however plans are delayed or repeated, a ship does as a plain model does" 
   has_shortcuts: [Bool; 4],
   deliveries: List<Delivery>,
 ) with scenarios {
-  scenarios.run(main.main, autostart: false, () => {
-    _ = ok("office shore init --allowance 0")
+  with_empty_office(allowance: 0, () => {
     seal(long_table(1))
     accept_plan("kwai", 0)
     finish_plan("kwai")

@@ -4,8 +4,9 @@ import server/scenarios {
   CommandResult, check_all_or_nothing, read_file_bytes, run_command, write_file,
 }
 import ./harness {
-  accept_plan, damage, files_in, long_table, ok, parcels_in, pieces_aboard, receive_all, refused,
-  seal, send, ship_reads, snapshot, status_with, storm, with_office, with_ship,
+  accept_plan, contents_of, damage, files_in, long_table, ok, parcels_in, pieces_aboard,
+  receive_all, refused, seal, send, ship_reads, snapshot, status_with, storm, with_office,
+  with_ship,
 }
 
 test "a ship keeps the bytes that it lacks, beyond a gap or in a later step" with scenarios {
@@ -36,7 +37,7 @@ test "a parcel for no step that's left is skipped, and a bad file is named" with
     send("plan", "post", 200)
     _ = ok("ship kwai fetch shore --max-bytes 105")
     _ = ok("ship kwai apply")
-    write_file("old mail", read_file_bytes("post/1.parcel") else [])
+    write_file("old mail", contents_of("post/1.parcel"))
     expect ok("ship kwai receive post/2.parcel 'old mail' post/2.parcel")
       == "received 0 bytes\nskipped post/2.parcel\nskipped old mail\nskipped post/2.parcel\n"
         + "holds edition 4, with 1 step left to edition 5 and 0 of 105 bytes fetched\n"

@@ -1,14 +1,12 @@
 // Asking again for what didn't come.
 import server/scenarios { CommandResult, run_command, write_file }
-import /src/main
 import ./harness {
   accept_plan, calm, damage, ok, receive_all, refused, runs_in, seal, send, snapshot, status_with,
-  with_fleet, with_ship,
+  with_empty_office, with_fleet, with_ship,
 }
 
 test "a ship asks again for the parcel that was garbled" with scenarios {
-  scenarios.run(main.main, autostart: false, () => {
-    _ = ok("office shore init --allowance 100000")
+  with_empty_office(allowance: 100000, () => {
     seal(calm)
     accept_plan("kwai", 0)
     expect ok("office shore send plan --out post --max-size 200") == "sent 170 bytes in 3 parcels\n"

@@ -1,9 +1,9 @@
 // Copying a backup over the office's folder.
 import server/scenarios { CommandResult, remove_file, run_command, write_file }
-import /src/main
 import ./harness {
   Damage, Snapshot, after, calm, contents_of, damage, draft_table, files_in, least_bytes_on_disk,
-  long_table, ok, path_of, planned_bytes, refused, restore, seal, snapshot, storm, with_office,
+  long_table, ok, path_of, planned_bytes, refused, restore, seal, snapshot, storm,
+  with_empty_office, with_office,
 }
 
 test "restoring an older catalog loses no sealed edition" with scenarios {
@@ -85,8 +85,7 @@ type BackupEvent = sealed | reported | backed_up | restored_catalog | restored_e
 test "whichever backup is copied over the office, no edition is lost or numbered twice" (
   events: List<BackupEvent>,
 ) with scenarios {
-  scenarios.run(main.main, autostart: false, () => {
-    _ = ok("office shore init --allowance 1000")
+  with_empty_office(allowance: 1000, () => {
     var latest = 0, backup = snapshot("shore")
     for event in events.first_items(20) {
       match event {
@@ -136,8 +135,7 @@ fn never_sealed(edition: Int) -> CommandResult {
 }
 
 test "a restore doesn't pass off a failed seal's draft as a sealed edition" with scenarios {
-  scenarios.run(main.main, autostart: false, () => {
-    _ = ok("office shore init --allowance 0")
+  with_empty_office(allowance: 0, () => {
     seal(long_table(1))
     fail_to_seal(draft_table(2))
     backup = snapshot("shore")
@@ -166,8 +164,7 @@ test "whatever backups hold, a change takes back just what was sealed, or names 
   is_newest_first: Bool,
   is_earlier_release: Bool,
 ) with scenarios {
-  scenarios.run(main.main, autostart: false, () => {
-    _ = ok("office shore init --allowance 1000")
+  with_empty_office(allowance: 1000, () => {
     var backups = List<Snapshot>()
     for held, day in days {
       _ = ok("office shore report Kwai {held / 2}")

@@ -1,17 +1,17 @@
 // Packing parts into parcels.
-import server/scenarios { check_concurrent, read_file_bytes, run_command, write_file }
+import server/scenarios { check_concurrent, run_command, write_file }
 import ./harness {
-  after, calm, damage, files_in, finishes, large_table, ok, parcels_in, path_of, planned_bytes,
-  refused, runs_in, seal, snapshot, with_fleet, with_office, with_ship,
+  after, calm, contents_of, damage, files_in, finishes, large_table, ok, parcels_in, path_of,
+  planned_bytes, refused, runs_in, seal, snapshot, with_fleet, with_office, with_ship,
 }
 
 test "a plan is sent in step order and then byte order, in parcels that fit" with scenarios {
   with_ship(() => {
     expect ok("office shore send plan --out post --max-size 200") == "sent 210 bytes in 4 parcels\n"
     expect runs_in("post") == [(4, 0, 72), (4, 72, 33), (5, 0, 72), (5, 72, 33)]
-    expect files_in("post").all(name => (read_file_bytes("post/{name}") else []).size <= 200)
+    expect files_in("post").all(name => contents_of("post/{name}").size <= 200)
     expect parcels_in("post").flat_map(parcel => copy parcel.contents)
-      == [3, 4].flat_map(from => read_file_bytes(path_of(from, from + 1)) else [])
+      == [3, 4].flat_map(from => contents_of(path_of(from, from + 1)))
 
     expect ok("office shore send plan --out tiny --max-size 129")
       == "sent 210 bytes in 210 parcels\n"
