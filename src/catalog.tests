@@ -1,6 +1,5 @@
 import ./checked
-
-fn part(from: Size, to: Size, size: Size) -> Part { Part { from, to, size, checksum: [0; 32] } }
+import ./helpers { part }
 
 fn with_four_editions(allowance: Size) -> Catalog {
   var catalog = Catalog(allowance)

@@ -1,8 +1,14 @@
-// Generated tables. With so few keys and values, a later edition often undoes an earlier one.
+// Values that the tests of several modules share. Helpers that run commands are in
+// scenarios/harness.
 import ./editions { Patch, Table }
 import ./history { History }
+import ./planner { Part }
 import ./rows { Rows, difference }
 
+// A part that has no file, for tests that only need its editions and its size.
+pub fn part(from: Size, to: Size, size: Size) -> Part { Part { from, to, size, checksum: [0; 32] } }
+
+// Generated tables. With so few keys and values, a later edition often undoes an earlier one.
 pub table Note | text: Str? {
   absent       | none
   short        | "quay"

@@ -1,4 +1,4 @@
-fn part(from: Size, to: Size, size: Size) -> Part { Part { from, to, size, checksum: [0; 32] } }
+import ./helpers { part }
 
 test "a plan mixes patches and shortcuts, and the longest jump isn't always the best" {
   kept = [part(1, 2, 10), part(2, 3, 90), part(3, 4, 90), part(1, 3, 95), part(2, 4, 20)]

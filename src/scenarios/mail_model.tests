@@ -17,9 +17,9 @@ type Mail =
 
 // A plain model of the ship that `with_ship` starts with, whose two steps have 105 bytes each. A
 // byte is known by the edition that its step leads to, and its offset.
-data Model { held: Int = 3, arrived: Set<(Int, Int)> = Set() }
+data MailModel { held: Int = 3, arrived: Set<(Int, Int)> = Set() }
 
-fn Model.lacking(self) -> List<(Int, Int)> {
+fn MailModel.lacking(self) -> List<(Int, Int)> {
   var found = List<(Int, Int)>()
   for to in @held + 1..=5 {
     for offset in 0..105 {
@@ -30,7 +30,7 @@ fn Model.lacking(self) -> List<(Int, Int)> {
   found
 }
 
-fn Model.status(self) -> Text {
+fn MailModel.status(self) -> Text {
   if @held == 5 { return "holds edition 5, with no steps left\n" }
   (steps, size) = if @held == 3 { ("2 steps", 210) } else { ("1 step", 105) }
   arrived = size - @lacking().size
@@ -61,14 +61,14 @@ fn check_send(file: Str, folder: Str, room: Int, wanted: [(Int, Int)]) {
   expect runs_in(folder) == expected
 }
 
-fn Model.check_request(self, folder: Str, room: Int) {
+fn MailModel.check_request(self, folder: Str, room: Int) {
   expect ok("ship kwai request --out ask") == "requested {@lacking().size} bytes\n"
   gaps = packed(@lacking(), 105).size
   expect contents_of("ask").size <= 128 + 64 * (5 - @held) + 20 * gaps
   check_send("ask", folder, room, @lacking())
 }
 
-fn Model.check_delivery(edit self, sent: [Parcel], picks: [(u8, Damage?)]) {
+fn MailModel.check_delivery(edit self, sent: [Parcel], picks: [(u8, Damage?)]) {
   var names = List<Text>(), damaged = List<Text>(), skipped = "", count = 0
   for at, (pick, how) in picks {
     (name, parcel) = ("mail-{at}", copy sent[Int(pick) % sent.size])
@@ -98,12 +98,12 @@ test "however parcels are lost, repeated, reordered or damaged, a ship does as a
   last_room: Room,
 ) with scenarios {
   with_ship(() => {
-    var model = Model {}
+    var model = MailModel {}
     check_send("plan", "first", first_room, model.lacking())
     var sent = parcels_in("first")
     for at, event in events.first_items(12) {
       match event {
-        :sent_plan(room) => check_send("plan", "post-{at}", room, Model {}.lacking())
+        :sent_plan(room) => check_send("plan", "post-{at}", room, MailModel {}.lacking())
         :sent_request(room) => model.check_request("post-{at}", room)
         :delivered(picks) => if not picks.is_empty() { model.check_delivery(sent, picks) }
         :fetched(bytes) => {

@@ -7,16 +7,16 @@ import ./harness {
 }
 
 // A plain model of a ship that only fetches. It has each step left, and how much of it has arrived.
-data Follower { held: Int, steps: List<(Part, Int)> }
+data PlanModel { held: Int, steps: List<(Part, Int)> }
 
-fn Follower.status(self) -> Text {
+fn PlanModel.status(self) -> Text {
   (final, _) = @steps.last() else return "holds edition {@held}, with no steps left\n"
   left = "{@steps.size.with_noun("step", "steps")} left to edition {final.to}"
   (arrived, size) = (@steps.sum(step => step.1), @steps.sum(step => step.0.size))
   "holds edition {@held}, with {left} and {arrived} of {size} bytes fetched\n"
 }
 
-fn Follower.check_accept(edit self, file: Str) {
+fn PlanModel.check_accept(edit self, file: Str) {
   plan = read_plan(file)
   var skipped = "", left = List<(Part, Int)>(), reached = @held, is_usable = true
   for step in plan.steps {
@@ -47,7 +47,7 @@ fn Follower.check_accept(edit self, file: Str) {
 }
 
 // Fetches up to this many bytes, and applies the first step if that has all arrived.
-fn Follower.check_progress(edit self, max_bytes: Int) {
+fn PlanModel.check_progress(edit self, max_bytes: Int) {
   var fetched = 0
   for edit step in @steps {
     count = min(step.0.size - step.1, max_bytes - fetched)
@@ -85,7 +85,7 @@ test "however plans are delayed or repeated, a ship does as a plain model does" 
     }
 
     // The ship gets ahead of its report.
-    var model = Follower { held: 1, steps: [] }
+    var model = PlanModel { held: 1, steps: [] }
     model.check_accept("plan-1-2")
     model.check_progress(1000)
     for delivery in deliveries.first_items(12) {
