@@ -2,8 +2,7 @@
 # Runs the built program, $PROGRAM, on a history that's too long to search in full, to see that the
 # office says so. It starts in an empty folder.
 set -eu
-
-office() { "$PROGRAM" office shore "$@"; }
+. "$(dirname "$0")/helpers.sh"
 
 # Sets the allowance, and checks what the office says of its choice against the files.
 expect_choice() {

@@ -2,19 +2,7 @@
 # Runs the built program, $PROGRAM, on a real disk, to mail a full copy of 50,000 rows in thousands
 # of parcels. It starts in an empty folder.
 set -eu
-
-office() { "$PROGRAM" office shore "$@"; }
-ship() { "$PROGRAM" ship kwai "$@"; }
-
-expect_text() {
-  grep -qF -- "$2" "$1" || { echo "expected '$2' in $1, but got: $(cat "$1")"; exit 1; }
-}
-
-expect_failure() {
-  code=0
-  "$@" > out 2> err || code=$?
-  [ "$code" = 1 ] || { echo "expected $* to exit with 1, but got $code"; exit 1; }
-}
+. "$(dirname "$0")/helpers.sh"
 
 awk 'BEGIN {
   print "port,agent,note"

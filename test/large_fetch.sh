@@ -1,14 +1,8 @@
 #!/bin/sh
-# Runs the built program, $PROGRAM, on a real disk, with 50,000 rows and a month of editions. It
-# starts in an empty folder.
+# Runs the built program, $PROGRAM, on a real disk, to fetch 50,000 rows and a month of editions,
+# from a sound office and then from a damaged one. It starts in an empty folder.
 set -eu
-
-office() { "$PROGRAM" office shore "$@"; }
-ship() { "$PROGRAM" ship kwai "$@"; }
-
-expect_text() {
-  grep -qF -- "$2" "$1" || { echo "expected '$2' in $1, but got: $(cat "$1")"; exit 1; }
-}
+. "$(dirname "$0")/helpers.sh"
 
 # Each day changes 100 rows for good, and every fifth has a storm that closes 10,000 ports.
 write_day() {
@@ -54,10 +48,8 @@ printf 'skipped shortcut 1 to 31\nholds edition 31, with no steps left\n' | cmp 
 
 # A link doesn't get a plan into the office's folder, even if what it leads to isn't there yet.
 ln -s shore/parts/31-32.patch outbox
-code=0
-office plan 1 --out outbox 2> err || code=$?
+expect_failure office plan 1 --out outbox
 expect_text err "a plan can't be saved in the office's folder"
-[ "$code" = 1 ]
 [ ! -e shore/parts/31-32.patch ]
 
 # Flips a bit near the end of a file, far beyond the first piece.
@@ -80,9 +72,7 @@ expect_text out 'fetched 1000003 bytes'
 # If one of those is damaged too, the ship has to wait for it, but keeps what it has.
 cp shore/parts/14-15.patch backup
 damage shore/parts/14-15.patch
-code=0
-newcomer fetch shore 2> err || code=$?
-[ "$code" = 1 ]
+expect_failure newcomer fetch shore
 expect_text err '"shore/parts/14-15.patch" is damaged'
 
 cp backup shore/parts/14-15.patch
