@@ -1,6 +1,8 @@
 // Which shortcuts the office keeps, and the plans that it gives.
-import server/scenarios { read_file_bytes, run_command }
-import ./harness { least_bytes_on_disk, ok, planned_bytes, refused, with_fleet, with_office }
+import server/scenarios { read_file_bytes, run_command, write_file }
+import ./harness {
+  least_bytes_on_disk, ok, planned_bytes, refused, with_empty_office, with_fleet, with_office,
+}
 
 test "a plan takes the patch or the full copy, whichever is smaller" with scenarios {
   with_office(() => {
@@ -14,6 +16,31 @@ test "a plan takes the patch or the full copy, whichever is smaller" with scenar
     expect run_command("office shore plan 5") == refused("there's no edition 5, as the latest is 4")
     expect run_command("office shore plan 3 --out shore/catalog")
       == refused("a plan can't be saved in the office's folder")
+  })
+}
+
+test "a shortcut that just fits the allowance is kept for the ship that reported" with scenarios {
+  with_empty_office(allowance: 106, () => {
+    expect ok("office shore seal calm.csv") == "sealed edition 1, in a patch of 170 bytes\n"
+    expect ok("office shore report Kwai 1") == "Kwai holds edition 1\n"
+    write_file("gale.csv", "port,agent,note\nSuva,Ana,\"closed, for now\"\nApia,Tui,closed\n")
+    expect ok("office shore seal gale.csv") == "sealed edition 2, in a patch of 139 bytes\n"
+    expect ok("office shore seal after.csv") == "sealed edition 3, in a patch of 153 bytes\n"
+    expect ok("office shore seal after.csv") == "nothing has changed since edition 3\n"
+    expect ok("office shore status") == """
+      latest edition: 3
+      sealed patches: 462 bytes
+      full copy: 170 bytes
+      shortcuts: 106 of 106 bytes, the best choice
+        shortcut 1 to 3: 106 bytes
+      ships: 1
+        Kwai: edition 1, 106 bytes to download
+
+      """
+
+    // The edition that the shortcut passes over is still there.
+    expect ok("office shore export 2")
+      == "port,agent,note\nApia,Tui,closed\nSuva,Ana,\"closed, for now\"\n"
   })
 }
 

@@ -1,6 +1,6 @@
 // Starting an office, sealing its editions and reading them back.
 import server/scenarios { read_file_bytes, remove_file, run_command, write_file }
-import ./harness { after, calm, damage, ok, refused, storm, with_office }
+import ./harness { after, calm, damage, ok, refused, seal, storm, with_office }
 
 test "every sealed edition can be read back" with scenarios {
   with_office(() => {
@@ -13,6 +13,19 @@ test "every sealed edition can be read back" with scenarios {
     expect run_command("office shore export 4")
       == refused("there's no edition 4, as the latest is 3")
     expect read_file_bytes("shore/parts/0-2.patch") is none
+  })
+}
+
+test "the same rows make no new edition, whatever their order, quoting and line endings"
+    with scenarios {
+  with_office(() => {
+    seal(after)
+    write_file(
+      "again.csv",
+      "port,agent,note\r\nSuva,Ana,call ahead\r\n"
+        + "\"Apia\",\"Tui\",\"berth 3\"\r\nNiue,Sione,lighters only\r\n",
+    )
+    expect ok("office shore seal again.csv") == "nothing has changed since edition 3\n"
   })
 }
 
