@@ -7,6 +7,7 @@ import ./downloads
 import ./editions { Table }
 import ./latest_mark
 import ./office
+import ./office/part_files
 import ./office_commands
 import ./outbox
 import ./parcels { Parcel }
@@ -50,11 +51,11 @@ claim before downloads.Downloads.add(_, part, offset, piece) {
 }
 
 // Each of these has claims on its callers, which no new caller can go around.
-claim never uses office.Office.write_part except [office.Office.seal, office.Office.restock]
+claim never uses part_files.write_part except [office.Office.seal, office.Office.restock]
 claim never uses Catalog.seal except [office.Office.seal, office.Office.recover_editions]
 claim never uses Catalog.keep except [office.Office.restock]
-claim never uses office.Office.remove_file except [office.Office.remove_unlisted_parts]
-claim never uses office.Office.remove_unlisted_parts except [office.change]
+claim never uses part_files.remove_file except [part_files.remove_unlisted]
+claim never uses part_files.remove_unlisted except [office.change]
 claim never uses outbox.save except [outbox.fill]
 claim never uses downloads.Downloads.add except [ship.Ship.fetch, downloads.Downloads.fill_from]
 claim never uses Table.patched except [ship.Ship.apply_first, office.Office.recover_editions]
@@ -68,8 +69,8 @@ claim never uses files except [
   io.sync_tree,
   file_changes.remove_temps,
   office.save_catalog,
-  office.Office.write_part,
-  office.Office.remove_file,
+  part_files.write_part,
+  part_files.remove_file,
   office_commands.save_plan,
   outbox.save,
   ship.Ship.save,

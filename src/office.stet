@@ -8,15 +8,16 @@
 // are no longer listed. Wherever it's cut off, the catalog has all of its parts.
 import bytes
 import error
-import file_changes
 import file_trees
 import io
-import sha256
 import ./catalog { Catalog, Sealed }
 import ./checked
 import ./editions { Digest, Edition, Patch, Table, digest_of }
 import ./history { History, Span }
 import ./latest_mark { Mark }
+import ./office/part_files {
+  damaged, part_of, path_of, read_history, read_part, was_read_from, was_written, write_part,
+}
 import ./planner { Part }
 import ./plans { Plan }
 import ./rows { Rows, difference, row_after }
@@ -42,8 +43,8 @@ pub fn open_to_read(folder: Path) -> Office { open_current(folder, is_read_only:
 // the disk.
 pub fn change<T: Owned, E>(folder: Path, work: fn(edit Office) -> T fails E) -> T {
   // Parts are removed only once the catalog that doesn't list them has been saved.
-  claim before Office.remove_unlisted_parts(shore) {
-    last save_catalog(_, saved) returned _ and identical(saved, shore.catalog)
+  claim before part_files.remove_unlisted(_, current) {
+    last save_catalog(_, saved) returned _ and identical(saved, current)
   }
 
   var office = open(folder, is_read_only: false)
@@ -53,7 +54,7 @@ pub fn change<T: Owned, E>(folder: Path, work: fn(edit Office) -> T fails E) -> 
   outcome = work(edit office)
   office.restock(listed)
   save_catalog(folder, office.catalog)
-  office.remove_unlisted_parts()
+  part_files.remove_unlisted(folder, office.catalog)
   outcome
 }
 
@@ -173,13 +174,11 @@ fn Office.read_unlisted(self, from: Size, to: Size) -> Patch? {
   Patch.decode(contents)
 }
 
-fn damaged(path: Path) -> error.Error { error.other("{path} is damaged") }
-
 // Makes `rows` the next edition, and returns its patch. Returns none if they're the latest
 // edition's rows, so it's safe to seal again after a run whose outcome is unknown.
 pub fn Office.seal(edit self, rows: Rows) -> Part? {
   // The patch turns the rows of the latest edition into these.
-  claim before Office.write_part(_, patch, _) {
+  claim before write_part(_, patch, _) {
     last Office.history_to returned history
       and was_read_from(history, old @catalog.sealed)
       and patch.from == history.editions[old @catalog.latest()]
@@ -204,7 +203,7 @@ pub fn Office.seal(edit self, rows: Rows) -> Part? {
   if changes.is_empty() { return none }
 
   next = Edition { number: previous.edition.number + 1, digest: digest_of(rows) }
-  patch = @write_part(Patch { from: previous.edition, to: next, changes })
+  patch = write_part(@folder, Patch { from: previous.edition, to: next, changes })
   @catalog.seal(next.digest, patch)
   patch
 }
@@ -223,14 +222,14 @@ pub fn Office.retire(edit self, ship: Str) {
 // Makes the full copy and the shortcuts that the fleet needs now, from the sealed patches.
 fn Office.restock(edit self, listed: [Part]) {
   // Each is composed from the catalog's own sealed patches, and gives exactly their rows.
-  claim before Office.write_part(_, patch, _) {
+  claim before write_part(_, patch, _) {
     last Office.history_to returned history
       and was_read_from(history, old @catalog.sealed)
       and history.is_exact(patch)
   }
 
   // None takes a sealed patch's file, except that edition 1's patch is also its full copy.
-  claim before Office.write_part(_, patch, _) {
+  claim before write_part(_, patch, _) {
     patch.from.number + 1 < patch.to.number or patch.from.number == 0
   }
 
@@ -244,7 +243,7 @@ fn Office.restock(edit self, listed: [Part]) {
   claim before choose(_, held, full_copy, allowance, _) {
     held == (old @catalog).fleet.values()
       and allowance == old @catalog.allowance
-      and any Office.write_part returned part { part.from == 0 and part.size == full_copy }
+      and any write_part returned part { part.from == 0 and part.size == full_copy }
   }
 
   claim before Catalog.keep(_, _, shortcuts, is_best) {
@@ -263,7 +262,7 @@ fn Office.restock(edit self, listed: [Part]) {
 }
 
 fn Office.write_spans(self, history: History, spans: [Span], listed: [Part]) -> List<Part> {
-  claim before Office.write_part(_, patch, _) {
+  claim before write_part(_, patch, _) {
     history.is_exact(patch)
       and spans.any(span => span.from == patch.from.number and span.to == patch.to.number)
   }
@@ -288,7 +287,7 @@ fn Office.write_spans(self, history: History, spans: [Span], listed: [Part]) -> 
     prove parts.size < in_order.size
     prove patch.from.number == in_order[parts.size].from
     prove patch.to.number == in_order[parts.size].to
-    parts.push(@write_part(patch, listed))
+    parts.push(write_part(@folder, patch, listed))
   })
 
   parts
@@ -306,34 +305,10 @@ pub fn Office.table_at(self, number: Size) -> Table {
   @history_to(number).table_at(number)
 }
 
-// Whether a history is made of the patches that were read for these editions, in order.
-spec fn was_read_from(history: History, sealed: [Sealed]) -> Bool {
-  history.patches.size == sealed.size and every i in 0..sealed.size {
-    any read_patch(_, part) returned patch {
-      part == sealed[i].patch
-        and identical(patch.changes, history.patches[i])
-        and patch.to == history.editions[i + 1]
-    }
-  }
-}
-
 fn Office.history_to(self, number: Size) -> History {
   claim if succeeds { was_read_from(result, @catalog.sealed[..number]) }
 
   read_history(@folder, @catalog.sealed[..number])
-}
-
-fn read_history(folder: Path, editions: [Sealed]) -> History {
-  claim if succeeds { was_read_from(result, editions) }
-
-  var history = History()
-  for done, sealed in editions {
-    invariant was_read_from(history, editions[..done])
-
-    history.add(read_patch(folder, sealed.patch))
-  }
-
-  history
 }
 
 // Where a ship gets parts from. It outlasts the office's lock, so a slow ship holds nobody up. It
@@ -368,120 +343,3 @@ fn Source.rebuild(self, part: Part) -> List<u8> {
 
   contents
 }
-
-fn file_name(span: Span) -> Text { "{span.from}-{span.to}.patch" }
-
-// Parts that lead between different editions never share a file.
-pub proof fn file_names_differ(one: Span, other: Span) {
-  claim if file_name(one) == file_name(other) { one.from == other.from and one.to == other.to }
-}
-
-fn path_of(folder: Path, span: Span) -> Path { "{folder}/parts/{file_name(span)}" }
-
-fn read_part(folder: Path, part: Part) -> List<u8> {
-  path = path_of(folder, part.span())
-  contents = io.read(path, max_bytes: part.size) catch io.Error { reason: :too_large, .. } {
-    fail damaged(path)
-  }
-
-  if not part.matches(contents) { fail damaged(path) }
-  contents
-}
-
-fn read_patch(folder: Path, part: Part) -> Patch {
-  claim if succeeds {
-    any io.read(_, _) returned contents {
-      part.matches(contents) and Patch.decode(contents) is some(patch) and identical(patch, result)
-    }
-  }
-
-  Patch.decode(read_part(folder, part))
-    else fail error.other("{path_of(folder, part.span())} isn't a patch")
-}
-
-// A part that was `listed` before this change is on the disk already, unless it has been damaged.
-fn Office.write_part(self, patch: Patch, listed: [Part] = []) -> Part {
-  claim if succeeds {
-    result.from == patch.from.number and result.to == patch.to.number
-  }
-
-  // It writes no file but that part's, and nothing but the patch's bytes.
-  claim before io.save(path, contents, _) {
-    contents == patch.encode()
-      and last path_of(_, span) returned named
-      and named == path
-      and span.from == patch.from.number
-      and span.to == patch.to.number
-  }
-
-  claim before Office.replace_file(_, span, contents) {
-    contents == patch.encode() and span.from == patch.from.number and span.to == patch.to.number
-  }
-
-  // The entry has the size and the checksum of the patch's bytes, and its file holds them.
-  claim if succeeds {
-    contents = patch.encode()
-    path = path_of(@folder, result.span())
-    result.size == contents.size
-      and result.checksum == sha256.sha256(contents)
-      and (io.save(path, contents, true) returned _
-        or Office.replace_file returned _
-        or (listed.has(result)
-          and any io.read(from, _) returned found { from == path and found == contents }))
-  }
-
-  contents = patch.encode()
-  part = part_of(patch, contents)
-  if not (listed.has(part) and @file_holds(part, contents)) {
-    path = path_of(@folder, part.span())
-    if is_forbidden(path) { @replace_file(part.span(), contents) } else { io.save(path, contents) }
-  }
-
-  part
-}
-
-fn part_of(patch: Patch, contents: [u8]) -> Part {
-  Part {
-    from: patch.from.number,
-    to: patch.to.number,
-    size: contents.size,
-    checksum: sha256.sha256(contents),
-  }
-}
-
-spec fn was_written(part: Part) -> Bool { Office.write_part returned part }
-
-// A file that can't be read is as good as damaged, whatever the reason.
-fn Office.file_holds(self, part: Part, contents: [u8]) -> Bool {
-  saved = io.read(path_of(@folder, part.span())) catch _ { return false }
-  saved == contents
-}
-
-fn is_forbidden(path: Path) -> Bool {
-  _ = io.open(path) catch e { return e.reason is :denied }
-  false
-}
-
-// Like `io.save`, which would refuse a forbidden file, or give the new one the same permissions.
-fn Office.replace_file(self, span: Span, contents: [u8]) {
-  parts = io.Folder.open_to_edit("{@folder}/parts")
-  options = file_changes.SaveOptions { mode: 0o666, overwrite: :any_file }
-  file_changes.save_many(
-    (edit batch) => batch.stage(parts, file_name(span), options, add => add(contents))
-  )
-}
-
-fn Office.remove_unlisted_parts(self) {
-  claim before Office.remove_file(_, name) {
-    every part in @catalog.kept() { name != file_name(part.span()) }
-  }
-
-  listed = Set.of(@catalog.kept().map(part => file_name(part.span())))
-  for name in io.list_names("{@folder}/parts") {
-    if name.ends_with(".patch") and not listed.has(name) { @remove_file(name) }
-  }
-
-  _ = file_changes.remove_temps("{@folder}/parts")
-}
-
-fn Office.remove_file(self, name: Str) { io.remove("{@folder}/parts/{name}") }
