@@ -16,7 +16,7 @@ import ./editions { Digest, Edition, Patch, Table, digest_of }
 import ./history { History, Span }
 import ./latest_mark { Mark }
 import ./office/part_files {
-  damaged, part_of, path_of, read_history, read_part, was_read_from, was_written, write_part,
+  damaged, part_of, path_of, read_history, was_read_from, was_written, write_part,
 }
 import ./planner { Part }
 import ./plans { Plan }
@@ -309,37 +309,4 @@ fn Office.history_to(self, number: Size) -> History {
   claim if succeeds { was_read_from(result, @catalog.sealed[..number]) }
 
   read_history(@folder, @catalog.sealed[..number])
-}
-
-// Where a ship gets parts from. It outlasts the office's lock, so a slow ship holds nobody up. It
-// needs no lock, as a sealed patch never changes, and any other part can be made again.
-pub type Source { folder: Path, catalog: Catalog }
-
-pub fn Office.source(self) -> Source { Source { folder: @folder, catalog: @catalog } }
-
-// Returns the whole part, since only the whole can be checked.
-pub fn Source.read(self, part: Part) -> List<u8> {
-  claim if succeeds { part.matches(result) }
-
-  if @catalog.sealed.any(sealed => sealed.patch == part) { return read_part(@folder, part) }
-  if not @catalog.kept().has(part) { return @rebuild(part) }
-
-  // Whatever is wrong with a shortcut's or a full copy's file, the sealed patches can stand in.
-  read_part(@folder, part) catch _ { @rebuild(part) }
-}
-
-// A part that has been dropped since a plan named it is made again, to the same bytes. Otherwise a
-// ship that takes days over a full copy would have to start again at each new edition.
-fn Source.rebuild(self, part: Part) -> List<u8> {
-  var contents = List<u8>()
-  if part.to <= @catalog.latest() {
-    history = read_history(@folder, @catalog.sealed[..part.to])
-    history.compose_each([part.span()], patch => contents = patch.encode())
-  }
-
-  if not part.matches(contents) {
-    fail error.other("this office doesn't have the plan's {part}")
-  }
-
-  contents
 }

@@ -4,6 +4,7 @@ import error
 import io
 import ./catalog { Catalog }
 import ./office
+import ./office/serving { Source }
 import ./outbox { MaxSize }
 import ./places { leads_into }
 import ./planner { total_size }
@@ -99,7 +100,7 @@ fn save_plan(folder: Path, made: Plan, path: Path) {
 
 fn send(folder: Path, file: Path, out: Path, max_size: MaxSize) -> Text {
   request = read_request(file)
-  source = office.open_to_read(folder).source()
+  source = Source.open(folder)
   if leads_into(out, folder) {
     fail error.other("parcels can't be saved in the office's folder")
   }

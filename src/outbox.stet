@@ -2,7 +2,7 @@
 import error
 import file_trees
 import io
-import ./office { Source }
+import ./office/serving { Source }
 import ./parcels { Parcel, wrapping_size }
 import ./planner { Part }
 import ./requests { Request, Wanted }

@@ -11,7 +11,7 @@ import io
 import ./checked
 import ./downloads { Downloads, piece_size }
 import ./editions { Patch, Table }
-import ./office
+import ./office/serving { Source }
 import ./parcels { Parcel }
 import ./planner { Part, reached }
 import ./plans { Plan }
@@ -203,7 +203,7 @@ pub spec fn was_checked(part: Part, offset: Int, piece: [u8]) -> Bool {
 
 // Copies the earliest `count` bytes that the part lacks.
 fn download(edit downloads: Downloads, office_folder: Path, part: Part, count: Size) {
-  source = office.open_to_read(office_folder).source()
+  source = Source.open(office_folder)
   contents = source.read(part)
   var left = count
   for gap in downloads.gaps(part) {
