@@ -5,9 +5,9 @@ import io
 import ./catalog { Catalog }
 import ./downloads
 import ./editions { Table }
-import ./latest_mark
 import ./office
 import ./office/part_files
+import ./office/restores
 import ./office_commands
 import ./outbox
 import ./parcels { Parcel }
@@ -27,9 +27,9 @@ claim before office.save_catalog(_, saved) {
 // for it.
 claim before office.save_catalog(_, saved) {
   if office.decode_catalog called {
-    last latest_mark.read returned mark
+    last restores.read_mark returned mark
       and mark.latest <= saved.sealed.size
-      and office.agrees(saved.sealed, mark)
+      and restores.agrees(saved.sealed, mark)
   }
 }
 
@@ -52,13 +52,13 @@ claim before downloads.Downloads.add(_, part, offset, piece) {
 
 // Each of these has claims on its callers, which no new caller can go around.
 claim never uses part_files.write_part except [office.Office.seal, office.Office.restock]
-claim never uses Catalog.seal except [office.Office.seal, office.Office.recover_editions]
+claim never uses Catalog.seal except [office.Office.seal, restores.recover_editions]
 claim never uses Catalog.keep except [office.Office.restock]
 claim never uses part_files.remove_file except [part_files.remove_unlisted]
 claim never uses part_files.remove_unlisted except [office.change]
 claim never uses outbox.save except [outbox.fill]
 claim never uses downloads.Downloads.add except [ship.Ship.fetch, downloads.Downloads.fill_from]
-claim never uses Table.patched except [ship.Ship.apply_first, office.Office.recover_editions]
+claim never uses Table.patched except [ship.Ship.apply_first, restores.recover_editions]
 
 // Nothing else writes or removes a file.
 claim never uses files except [

@@ -10,14 +10,12 @@ import bytes
 import error
 import file_trees
 import io
-import ./catalog { Catalog, Sealed }
+import ./catalog { Catalog }
 import ./checked
-import ./editions { Digest, Edition, Patch, Table, digest_of }
+import ./editions { Edition, Patch, Table, digest_of }
 import ./history { History, Span }
-import ./latest_mark { Mark }
-import ./office/part_files {
-  damaged, part_of, path_of, read_history, was_read_from, was_written, write_part,
-}
+import ./office/part_files { read_history, was_read_from, was_written, write_part }
+import ./office/restores
 import ./planner { Part }
 import ./plans { Plan }
 import ./rows { Rows, difference, row_after }
@@ -49,7 +47,7 @@ pub fn change<T: Owned, E>(folder: Path, work: fn(edit Office) -> T fails E) -> 
 
   var office = open(folder, is_read_only: false)
   io.make_folders("{folder}/parts")
-  office.recover_editions(office.read_mark())
+  restores.recover_editions(folder, edit office.catalog)
   listed = office.catalog.kept()
   outcome = work(edit office)
   office.restock(listed)
@@ -80,98 +78,17 @@ fn open(folder: Path, is_read_only: Bool) -> Office {
   Office { folder, catalog, lock }
 }
 
-// Fails if the catalog would pass off an older edition as the latest.
 fn open_current(folder: Path, is_read_only: Bool) -> Office {
   office = open(folder, is_read_only)
-  latest = office.read_mark().latest
-  if office.catalog.latest() < latest {
-    fail error.other(
-      "the catalog in {folder} lacks edition {latest}, until the office's next seal, report or allow"
-    )
-  }
-
+  restores.check_current(folder, office.catalog)
   office
-}
-
-// Fails if the catalog has other rows for an edition than the mark has. A backup's can, if it was
-// taken after a seal that was cut off, and that a power cut then undid.
-fn Office.read_mark(self) -> Mark {
-  claim if succeeds {
-    last latest_mark.read returned result and agrees(@catalog.sealed, result)
-  }
-
-  mark = latest_mark.read(@folder, @catalog.latest())
-  for at, sealed in @catalog.sealed {
-    if mark.digests.get(at) is some(digest) and digest != sealed.digest {
-      path = path_of(@folder, sealed.patch.span())
-      fail error.other("the catalog in {@folder} lists a {path} that was never sealed")
-    }
-  }
-
-  mark
-}
-
-// Whether each edition that's both listed and marked has the same digest in both.
-pub spec fn agrees(sealed: [Sealed], mark: Mark) -> Bool {
-  every i in 0..min(sealed.size, mark.digests.size) { sealed[i].digest == mark.digests[i] }
 }
 
 fn decode_catalog(file: [u8]) -> Catalog? { bytes.try_decode<Catalog>(try checked.unwrap(file)) }
 
 fn save_catalog(folder: Path, catalog: Catalog) {
   io.save("{folder}/catalog", checked.wrap(bytes.encode(catalog)))
-  latest_mark.raise(folder, catalog.sealed.map(sealed => sealed.digest))
-}
-
-// Lists again the editions that a restored catalog lacks. A patch beyond the mark is from a seal
-// that was cut off, and doesn't count. A restore can also put such a patch in a sealed one's place.
-fn Office.recover_editions(edit self, mark: Mark) {
-  claim if succeeds { @catalog.latest() >= mark.latest }
-  claim if agrees(old @catalog.sealed, mark) { agrees(@catalog.sealed, mark) }
-  claim (old @catalog.sealed).is_prefix_of(@catalog.sealed)
-
-  // Each entry is that of the bytes that were read, and of the rows that they gave.
-  claim before Catalog.seal(_, digest, part) {
-    last io.read returned contents
-      and part.matches(contents)
-      and last Table.patched returned next
-      and digest == digest_of(next.rows)
-  }
-
-  if @catalog.latest() >= mark.latest { return }
-
-  var table = @table_at(@catalog.latest())
-  for from in @catalog.latest()..mark.latest {
-    expected = @sealed_digest(mark, from + 1)
-    path = path_of(@folder, Span { from, to: from + 1 })
-    contents = io.read(path)
-
-    // Its checksum was lost with the catalog, so the digests of its two editions have to do.
-    patch = Patch.decode(contents) else fail damaged(path)
-    if patch.from != table.edition or patch.to.number != from + 1 { fail damaged(path) }
-    table = table.patched(patch) catch _ { fail damaged(path) }
-    if expected is some(digest) and digest != table.edition.digest {
-      fail error.other("{path} isn't the patch that was sealed")
-    }
-
-    @catalog.seal(table.edition.digest, part_of(patch, contents))
-  }
-}
-
-// An earlier release's mark has no digests. The next patch then says what was sealed, or for the
-// latest edition, its full copy. Returns none if that can't be read either.
-fn Office.sealed_digest(self, mark: Mark, number: Size) -> Digest? {
-  if mark.digests.get(number - 1) is some(digest) { return digest }
-  if number < mark.latest { return @read_unlisted(number, number + 1)?.from.digest }
-
-  full_copy = try @read_unlisted(0, number)
-  table = Table.empty().patched(full_copy) catch _ { return none }
-  table.edition.digest
-}
-
-fn Office.read_unlisted(self, from: Size, to: Size) -> Patch? {
-  contents = io.read(path_of(@folder, Span { from, to })) catch _ { return none }
-  Patch.decode(contents)
+  restores.raise_mark(folder, catalog.sealed.map(sealed => sealed.digest))
 }
 
 // Makes `rows` the next edition, and returns its patch. Returns none if they're the latest

@@ -4,7 +4,7 @@ import file_changes
 import io
 import sha256
 import /src/catalog { Catalog, Sealed }
-import /src/editions { Patch }
+import /src/editions { Patch, Table }
 import /src/history { History, Span }
 import /src/planner { Part }
 
@@ -62,6 +62,11 @@ pub fn read_history(folder: Path, editions: [Sealed]) -> History {
   }
 
   history
+}
+
+// Returns the last of these editions.
+pub fn read_table(folder: Path, editions: [Sealed]) -> Table {
+  read_history(folder, editions).table_at(editions.size)
 }
 
 // A part that was `listed` before this change is on the disk already, unless it has been damaged.
