@@ -8,6 +8,7 @@ import ./editions { Table }
 import ./office
 import ./office/part_files
 import ./office/restores
+import ./office/sealing
 import ./office_commands
 import ./outbox
 import ./parcels { Parcel }
@@ -51,9 +52,9 @@ claim before downloads.Downloads.add(_, part, offset, piece) {
 }
 
 // Each of these has claims on its callers, which no new caller can go around.
-claim never uses part_files.write_part except [office.Office.seal, office.Office.restock]
-claim never uses Catalog.seal except [office.Office.seal, restores.recover_editions]
-claim never uses Catalog.keep except [office.Office.restock]
+claim never uses part_files.write_part except [sealing.seal, sealing.restock]
+claim never uses Catalog.seal except [sealing.seal, restores.recover_editions]
+claim never uses Catalog.keep except [sealing.restock]
 claim never uses part_files.remove_file except [part_files.remove_unlisted]
 claim never uses part_files.remove_unlisted except [office.change]
 claim never uses outbox.save except [outbox.fill]
