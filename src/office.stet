@@ -46,7 +46,7 @@ pub fn change<T: Owned, E>(folder: Path, work: fn(edit Office) -> T fails E) -> 
   }
 
   var office = open(folder, is_read_only: false)
-  io.make_folders("{folder}/parts")
+  io.make_folders(part_files.parts_folder(folder))
   restores.recover_editions(folder, edit office.catalog)
   listed = office.catalog.kept()
   outcome = work(edit office)

@@ -1,6 +1,6 @@
 // The files in an office's parts/ folder. Everywhere here, `folder` is the office's own.
 import error
-import file_changes
+import file_changes { SaveBatch }
 import io
 import sha256
 import /src/catalog { Catalog, Sealed }
@@ -14,6 +14,8 @@ fn file_name(span: Span) -> Text { "{span.from}-{span.to}.patch" }
 pub proof fn file_names_differ(one: Span, other: Span) {
   claim if file_name(one) == file_name(other) { one.from == other.from and one.to == other.to }
 }
+
+pub fn parts_folder(folder: Path) -> Path { "{folder}/parts" }
 
 pub fn path_of(folder: Path, span: Span) -> Path { "{folder}/parts/{file_name(span)}" }
 
@@ -75,18 +77,22 @@ pub fn write_part(folder: Path, patch: Patch, listed: [Part] = []) -> Part {
     result.from == patch.from.number and result.to == patch.to.number
   }
 
-  // It writes no file but that part's, and nothing but the patch's bytes.
+  // Either way that it saves, it writes no file but that part's, and nothing but the patch's bytes.
   claim before io.save(path, contents, _) {
     contents == patch.encode()
       and last path_of(_, span) returned named
       and named == path
-      and span.from == patch.from.number
-      and span.to == patch.to.number
+      and is_span_of(span, patch)
   }
 
-  claim before replace_file(_, span, contents) {
-    contents == patch.encode() and span.from == patch.from.number and span.to == patch.to.number
+  claim before SaveBatch.stage(_, parts, name, _, _) {
+    is_parts_folder(parts, folder)
+      and last file_name(span) returned named
+      and named == name
+      and is_span_of(span, patch)
   }
+
+  claim before fill_staged(contents, _) { contents == patch.encode() }
 
   // The entry has the size and the checksum of the patch's bytes, and its file holds them.
   claim if succeeds {
@@ -95,7 +101,7 @@ pub fn write_part(folder: Path, patch: Patch, listed: [Part] = []) -> Part {
     result.size == contents.size
       and result.checksum == sha256.sha256(contents)
       and (io.save(path, contents, true) returned _
-        or replace_file returned _
+        or was_replaced(file_name(result.span()), contents)
         or (listed.has(result)
           and any io.read(from, _) returned found { from == path and found == contents }))
   }
@@ -103,15 +109,30 @@ pub fn write_part(folder: Path, patch: Patch, listed: [Part] = []) -> Part {
   contents = patch.encode()
   part = part_of(patch, contents)
   if not (listed.has(part) and file_holds(folder, part, contents)) {
-    path = path_of(folder, part.span())
-    if is_forbidden(path) {
-      replace_file(folder, part.span(), contents)
-    } else {
-      io.save(path, contents)
-    }
+    save(folder, part.span(), contents)
   }
 
   part
+}
+
+pub spec fn was_written(part: Part) -> Bool { write_part returned part }
+
+spec fn is_span_of(span: Span, patch: Patch) -> Bool {
+  span.from == patch.from.number and span.to == patch.to.number
+}
+
+spec fn is_parts_folder(parts: io.Folder, folder: Path) -> Bool {
+  any io.Folder.open_to_edit(path) returned opened {
+    parts_folder(folder) returned path and opened.name == parts.name
+  }
+}
+
+// Whether a file was staged under this name, given these bytes just once, and put in its place.
+spec fn was_replaced(name: Str, contents: [u8]) -> Bool {
+  SaveBatch.stage(name: name) returned _
+    and fill_staged(contents: contents) returned _
+    and fill_staged.calls.size == 1
+    and file_changes.save_many returned _
 }
 
 pub fn part_of(patch: Patch, contents: [u8]) -> Part {
@@ -123,12 +144,23 @@ pub fn part_of(patch: Patch, contents: [u8]) -> Part {
   }
 }
 
-pub spec fn was_written(part: Part) -> Bool { write_part returned part }
-
 // A file that can't be read is as good as damaged, whatever the reason.
 fn file_holds(folder: Path, part: Part, contents: [u8]) -> Bool {
   saved = io.read(path_of(folder, part.span())) catch _ { return false }
   saved == contents
+}
+
+// A file keeps its permissions, unless they forbid reading it. `io.save` would then refuse it or
+// leave it unreadable, so a new file takes its place.
+fn save(folder: Path, span: Span, contents: [u8]) {
+  path = path_of(folder, span)
+  if not is_forbidden(path) { return io.save(path, contents) }
+
+  parts = io.Folder.open_to_edit(parts_folder(folder))
+  options = file_changes.SaveOptions { mode: 0o666, overwrite: :any_file }
+  file_changes.save_many(
+    (edit batch) => batch.stage(parts, file_name(span), options, add => fill_staged(contents, add))
+  )
 }
 
 fn is_forbidden(path: Path) -> Bool {
@@ -136,14 +168,8 @@ fn is_forbidden(path: Path) -> Bool {
   false
 }
 
-// Like `io.save`, which would refuse a forbidden file, or give the new one the same permissions.
-fn replace_file(folder: Path, span: Span, contents: [u8]) {
-  parts = io.Folder.open_to_edit("{folder}/parts")
-  options = file_changes.SaveOptions { mode: 0o666, overwrite: :any_file }
-  file_changes.save_many(
-    (edit batch) => batch.stage(parts, file_name(span), options, add => add(contents))
-  )
-}
+// A claim can't name a call of `add`, so the bytes go through here.
+fn fill_staged(contents: [u8], add: fn([u8]) fails io.Error) { add(contents) }
 
 pub fn remove_unlisted(folder: Path, catalog: Catalog) {
   claim before remove_file(_, name) {
@@ -151,11 +177,11 @@ pub fn remove_unlisted(folder: Path, catalog: Catalog) {
   }
 
   listed = Set.of(catalog.kept().map(part => file_name(part.span())))
-  for name in io.list_names("{folder}/parts") {
+  for name in io.list_names(parts_folder(folder)) {
     if name.ends_with(".patch") and not listed.has(name) { remove_file(folder, name) }
   }
 
-  _ = file_changes.remove_temps("{folder}/parts")
+  _ = file_changes.remove_temps(parts_folder(folder))
 }
 
 fn remove_file(folder: Path, name: Str) { io.remove("{folder}/parts/{name}") }
