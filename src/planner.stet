@@ -39,6 +39,9 @@ pub spec fn is_route(steps: [Part], kept: [Part], held: Int, goal: Int) -> Bool 
 
 pub spec fn bytes_of(steps: [Part]) -> Int { steps.sum(step => step.size) }
 
+// The edition that `steps` lead to from `start`. Claims use `reached`, so that they check this too.
+pub fn end_of(start: Size, steps: [Part]) -> Size { steps.last()?.to else start }
+
 pub fn total_size(parts: [Part]) -> Int { parts.sum(part => part.size) }
 
 // How a ship at some edition goes on to the latest, and how many bytes that takes in all.

@@ -21,14 +21,22 @@ pub data Plan { start: Edition, steps: List<Part>, fingerprints: List<Fingerprin
 
 pub Plan is Bytes { is_saved = true }
 
-// The edition that it leads to. One with no steps ends where it starts.
-pub fn Plan.end(self) -> Size { @steps.last()?.to else @start.number }
+pub fn Plan.is_late_for(self, held: Size) -> Bool { @start.number < held }
 
-// Whether the plan shows that its office has other rows under this edition's number.
+// Returns the steps that a ship which holds this edition skips, and those that are left.
+pub fn Plan.split_at(self, held: Size) -> (List<Part>, List<Part>) {
+  if not @is_late_for(held) { return ([], @steps) }
+  (@steps.filter(step => step.to <= held), @steps.filter(step => step.to > held))
+}
+
+// Whether the plan shows that its office has other rows under this edition's number. It shows
+// nothing of an edition that's before its start, or that it has no fingerprint of.
 pub fn Plan.contradicts(self, edition: Edition) -> Bool {
+  if edition.number < @start.number { return false }
   if edition.number == @start.number { return edition != @start }
-  @fingerprints.get(edition.number - @start.number - 1) is some(theirs)
-    and theirs != fingerprint_of(edition.digest)
+
+  theirs = @fingerprints.get(edition.number - @start.number - 1) else return false
+  theirs != fingerprint_of(edition.digest)
 }
 
 pub fn Plan.encode(self) -> List<u8> { checked.wrap(bytes.encode(self)) }

@@ -10,10 +10,10 @@ import file_trees
 import io
 import ./checked
 import ./downloads { Downloads, piece_size }
-import ./editions { Patch, Table }
+import ./editions { Edition, Patch, Table }
 import ./office/serving { Source }
 import ./parcels { Parcel }
-import ./planner { Part, reached }
+import ./planner { Part, end_of, reached }
 import ./plans { Plan }
 import ./requests { Request, Wanted }
 import ./runs { are_apart, size_of }
@@ -73,8 +73,8 @@ fn Ship.save(edit self) {
   @downloads.keep_only(@state.steps)
 }
 
-// The plan takes the place of the ship's, unless it's old mail. Returns the steps that were skipped
-// because it came late.
+// The plan takes the place of the ship's, unless it's refused or is old mail. Returns the steps
+// that were skipped because it came late.
 pub fn Ship.accept(edit self, plan: Plan) -> List<Part> {
   spec own = old @state.held.edition
   spec is_late = plan.start.number < own.number
@@ -122,45 +122,41 @@ pub fn Ship.accept(edit self, plan: Plan) -> List<Part> {
   }
 
   held = @state.held.edition
+  (skipped, left) = plan.split_at(held.number)
+  check_fit(plan, held, left)
+  if not @is_old_mail(plan, left) {
+    @state.steps = left
+    @save()
+  }
+
+  skipped
+}
+
+// Refuses a plan that's no use to a ship at this edition. `left` is the steps that it wouldn't
+// skip.
+fn check_fit(plan: Plan, held: Edition, left: [Part]) {
   if plan.contradicts(held) {
     fail error.other("the plan is for another office's edition {held.number}")
   }
 
-  if plan.start.number < held.number { return @accept_late(plan) }
-  if plan.start.number > held.number {
-    fail error.other(
-      "the plan is for edition {plan.start.number}, but this ship holds {held.number}"
-    )
-  }
-
-  @follow(plan.steps, plan.end())
-  []
-}
-
-fn Ship.accept_late(edit self, plan: Plan) -> List<Part> {
-  held = @state.held.edition.number
-  skipped = plan.steps.filter(step => step.to <= held)
-  left = plan.steps.filter(step => step.to > held)
-  next = left.first() else return skipped
+  mismatch: LogLine =
+    "the plan is for edition {plan.start.number}, but this ship holds {held.number}"
+  if plan.start.number > held.number { fail error.other(mismatch) }
 
   // A shortcut that passes over the ship's edition could be downloaded, but never applied.
-  if next.from != 0 and next.from != held {
-    fail error.other(
-      "the plan is for edition {plan.start.number}, but this ship holds {held}, and can't use its {next}"
-    )
+  if plan.is_late_for(held.number)
+      and left.first() is some(next)
+      and next.from != 0
+      and next.from != held.number {
+    fail error.other("{mismatch}, and can't use its {next}")
   }
-
-  @follow(left, plan.end())
-  skipped
 }
 
-// Takes up steps that lead to edition `end`, unless the ship's own go further.
-fn Ship.follow(edit self, take steps: List<Part>, end: Size) {
-  own_end = @state.steps.last()?.to else @state.held.edition.number
-  if end < own_end { return }
-
-  @state.steps = steps
-  @save()
+// A plan is old mail if it's late and has no steps left, or if it ends before the ship's own.
+fn Ship.is_old_mail(self, plan: Plan, left: [Part]) -> Bool {
+  held = @state.held.edition.number
+  (plan.is_late_for(held) and left.is_empty())
+    or end_of(plan.start.number, plan.steps) < end_of(held, @state.steps)
 }
 
 pub fn Ship.received(self, part: Part) -> Size { @downloads.received(part) }
