@@ -78,40 +78,39 @@ fn Ship.save(edit self) {
 pub fn Ship.accept(edit self, plan: Plan) -> List<Part> {
   spec own = old @state.held.edition
   spec is_late = plan.start.number < own.number
-  spec ahead = plan.steps.filter(step => step.to > own.number)
+  spec ahead = if is_late { plan.steps.filter(step => step.to > own.number) } else { plan.steps }
   spec passes_over = ahead.first() is some(next) and next.from != 0 and next.from != own.number
   spec fits = plan.start == own or (is_late and not plan.contradicts(own) and not passes_over)
   spec ends_sooner = reached(plan.start.number, plan.steps) < reached(own.number, old @state.steps)
+  spec is_old_mail = ends_sooner or (is_late and ahead.is_empty())
 
-  // It takes a plan that fits its edition, unless that's old mail. Any other changes nothing
-  // aboard, and is refused if it doesn't fit.
-  claim if fits and not ends_sooner and not (is_late and ahead.is_empty()) {
-    Ship.save called and succeeds == (Ship.save returned _)
+  // It takes the steps ahead from a plan that fits its edition, unless that's old mail. Any other
+  // plan costs it no step and no byte, and is refused if it doesn't fit.
+  claim if fits and not is_old_mail {
+    Ship.save called and @state.steps == ahead and succeeds == (Ship.save returned _)
   } else {
-    Ship.save never called and @state.steps == old @state.steps and succeeds == fits
+    Ship.save never called
+      and @state.steps == old @state.steps
+      and identical(@downloads, old @downloads)
+      and succeeds == fits
   }
 
+  // It touches no file, except to save those steps.
   claim never uses files except [Ship.save]
-  claim before Ship.save(ship) {
-    ship.state.steps == if is_late { ahead } else { plan.steps }
-  }
+  claim before Ship.save(ship) { ship.state.steps == ahead }
 
-  claim if succeeds and not is_late {
-    result.is_empty() and (ends_sooner or @state.steps == plan.steps)
+  // Only a late plan has steps to skip.
+  claim if succeeds {
+    if is_late {
+      result == plan.steps.filter(step => step.to <= own.number)
+    } else {
+      result.is_empty()
+    }
   }
-
-  claim if succeeds and is_late { result == plan.steps.filter(step => step.to <= own.number) }
 
   // A late plan gives the ship no step that leads back, or that it was told had been skipped.
   claim if succeeds and is_late and Ship.save called {
     every step in @state.steps { step.to > own.number and not result.has(step) }
-  }
-
-  // A plan that ends before the ship's own costs it no step and no byte.
-  claim if ends_sooner {
-    Ship.save never called
-      and @state.steps == old @state.steps
-      and identical(@downloads, old @downloads)
   }
 
   // Whatever had arrived of the steps left is still there.
