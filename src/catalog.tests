@@ -30,7 +30,7 @@ test "fingerprints add at most 64 bytes to a plan's file, plus 16 for each editi
   for from in 4..4 + spanned { catalog.seal([255; 32], part(from, from + 1, 100)) }
 
   plan = catalog.plan(4)
-  earlier = checked.wrap(bytes.encode(EarlierPlan { start: plan.start, steps: plan.steps }))
+  earlier = checked.encode(EarlierPlan { start: plan.start, steps: plan.steps })
   expect plan.encode().size <= earlier.size + 64 + 16 * spanned
   expect Plan.decode(plan.encode()) == plan
 }

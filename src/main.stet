@@ -3,6 +3,7 @@ import file_changes
 import file_trees
 import io
 import ./catalog { Catalog }
+import ./checked
 import ./downloads
 import ./editions { Table }
 import ./office
@@ -17,8 +18,8 @@ import ./ship_commands
 
 // No command alters or drops a sealed edition's entry. A catalog is begun only in an empty folder.
 claim before office.save_catalog(_, saved) {
-  if office.decode_catalog called {
-    last office.decode_catalog returned some(was) and was.sealed.is_prefix_of(saved.sealed)
+  if checked.decode<Catalog> called {
+    last checked.decode<Catalog> returned some(was) and was.sealed.is_prefix_of(saved.sealed)
   } else {
     last io.list_names returned names and names.all(name => file_trees.is_unfinished(name))
   }
@@ -27,7 +28,7 @@ claim before office.save_catalog(_, saved) {
 // Nor does one save a catalog that lacks an edition which is marked as sealed, or has other rows
 // for it.
 claim before office.save_catalog(_, saved) {
-  if office.decode_catalog called {
+  if checked.decode<Catalog> called {
     last restores.read_mark returned mark
       and mark.latest <= saved.sealed.size
       and restores.agrees(saved.sealed, mark)

@@ -7,7 +7,6 @@
 // A change writes its new parts, then replaces the catalog, and only then removes the parts that
 // are no longer listed. Wherever it's cut off, the catalog has all of its parts. This module keeps
 // that order, and those in office/ do the work.
-import bytes
 import error
 import file_trees
 import io
@@ -74,7 +73,8 @@ fn open(folder: Path, is_read_only: Bool) -> Office {
 
   lock = io.lock("{folder}/", shared: is_read_only)
   file = io.read("{folder}/catalog")
-  catalog = decode_catalog(file) else fail error.other("the catalog in {folder} is damaged")
+  catalog =
+    checked.decode<Catalog>(file) else fail error.other("the catalog in {folder} is damaged")
   Office { folder, catalog, lock }
 }
 
@@ -84,10 +84,8 @@ fn open_current(folder: Path, is_read_only: Bool) -> Office {
   office
 }
 
-fn decode_catalog(file: [u8]) -> Catalog? { bytes.try_decode<Catalog>(try checked.unwrap(file)) }
-
 fn save_catalog(folder: Path, catalog: Catalog) {
-  io.save("{folder}/catalog", checked.wrap(bytes.encode(catalog)))
+  io.save("{folder}/catalog", checked.encode(catalog))
   restores.raise_mark(folder, catalog.sealed.map(sealed => sealed.digest))
 }
 

@@ -24,7 +24,7 @@ pub spec fn Parcel.carries(self, part: Part, offset: Int, piece: [u8]) -> Bool {
 pub fn Parcel.encode(self) -> List<u8> {
   claim Parcel.decode(result) == self
 
-  checked.wrap(bytes.encode(self))
+  checked.encode(self)
 }
 
 pub fn Parcel.decode(file: [u8]) -> Parcel? {
@@ -35,5 +35,5 @@ pub fn Parcel.decode(file: [u8]) -> Parcel? {
       and bytes.try_decode<Parcel>(file[..file.size - 32]) == parcel
   }
 
-  bytes.try_decode<Parcel>(try checked.unwrap(file))
+  checked.decode<Parcel>(file)
 }

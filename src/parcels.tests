@@ -24,6 +24,6 @@ data Unchecked is Bytes { part: Part, offset: Size, contents: List<u8> }
 test "a file isn't a parcel if it carries nothing, or runs past its part" {
   part = Part { from: 1, to: 2, size: 100, checksum: [7; 32] }
   (offset, contents, is_parcel) = each((98, "ab", true), (99, "ab", false), (50, "", false))
-  file = checked.wrap(bytes.encode(Unchecked { part, offset, contents: contents.bytes }))
+  file = checked.encode(Unchecked { part, offset, contents: contents.bytes })
   expect (Parcel.decode(file) is not none) == is_parcel
 }

@@ -39,9 +39,9 @@ pub fn Plan.contradicts(self, edition: Edition) -> Bool {
   theirs != fingerprint_of(edition.digest)
 }
 
-pub fn Plan.encode(self) -> List<u8> { checked.wrap(bytes.encode(self)) }
+pub fn Plan.encode(self) -> List<u8> { checked.encode(self) }
 
-pub fn Plan.decode(file: [u8]) -> Plan? { bytes.try_decode<Plan>(try checked.unwrap(file)) }
+pub fn Plan.decode(file: [u8]) -> Plan? { checked.decode<Plan>(file) }
 
 pub fn Plan.describe(self) -> Text {
   final = @steps.last() else return "edition {@start.number} needs no download\n"

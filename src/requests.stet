@@ -31,9 +31,7 @@ pub fn Request.size(self) -> Int { @wanted.sum(step => size_of(step.gaps)) }
 pub fn Request.encode(self) -> List<u8> {
   claim Request.decode(result) == self
 
-  checked.wrap(bytes.encode(self))
+  checked.encode(self)
 }
 
-pub fn Request.decode(file: [u8]) -> Request? {
-  bytes.try_decode<Request>(try checked.unwrap(file))
-}
+pub fn Request.decode(file: [u8]) -> Request? { checked.decode<Request>(file) }

@@ -16,5 +16,5 @@ test "a file isn't a request if a gap runs past its part" {
   part = Part { from: 1, to: 2, size: 100, checksum: [7; 32] }
   end = each(100, 101)
   unchecked = Unchecked { wanted: [UncheckedWanted { part, gaps: [Run { start: 90, end }] }] }
-  expect (Request.decode(checked.wrap(bytes.encode(unchecked))) is none) == (end > 100)
+  expect (Request.decode(checked.encode(unchecked)) is none) == (end > 100)
 }

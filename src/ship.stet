@@ -61,15 +61,13 @@ pub fn open_or_start(folder: Path) -> Ship {
 
 fn load(folder: Path) -> State? {
   file = io.read("{folder}/ship") catch io.Error { reason: :missing, .. } { return none }
-  state = decode_state(file)
+  state = checked.decode<State>(file)
     else fail error.other("the table in {folder} is damaged, so start again in an empty folder")
   state
 }
 
-fn decode_state(file: [u8]) -> State? { bytes.try_decode<State>(try checked.unwrap(file)) }
-
 fn Ship.save(edit self) {
-  io.save("{@folder}/ship", checked.wrap(bytes.encode(@state)))
+  io.save("{@folder}/ship", checked.encode(@state))
   @downloads.keep_only(@state.steps)
 }
 

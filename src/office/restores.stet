@@ -127,18 +127,16 @@ fn read_mark_file(folder: Path, latest: Size) -> Mark {
   path: Path = "{folder}/latest-{latest}"
   file = io.read(path)
   if file.is_empty() { return Mark { latest, digests: [] } }
-  if decode(file) is some(mark) and mark.latest == latest { return mark }
+  if checked.decode<Mark>(file) is some(mark) and mark.latest == latest { return mark }
   fail error.other("{path} is damaged")
 }
-
-fn decode(file: [u8]) -> Mark? { bytes.try_decode<Mark>(try checked.unwrap(file)) }
 
 pub fn raise_mark(folder: Path, take digests: List<Digest>) {
   // An older mark goes only once the new one is on the disk.
   claim before io.remove(_, _) { io.save(_, _, true) returned _ }
 
   latest = digests.size
-  io.save("{folder}/latest-{latest}", checked.wrap(bytes.encode(Mark { latest, digests })))
+  io.save("{folder}/latest-{latest}", checked.encode(Mark { latest, digests }))
   for name in io.list_names(folder) {
     if number_in(name) is some(number) and number < latest { io.remove("{folder}/{name}") }
   }
