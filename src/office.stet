@@ -8,11 +8,11 @@
 // are no longer listed. Wherever it's cut off, the catalog has all of its parts. This module keeps
 // that order, and those in office/ do the work.
 import error
-import file_trees
 import io
 import ./catalog { Catalog }
 import ./checked
 import ./editions { Table }
+import ./folders
 import ./office/part_files
 import ./office/restores
 import ./office/sealing
@@ -24,12 +24,7 @@ import ./rows { Rows }
 pub type Office { folder: Path, pub readonly catalog: Catalog, lock: io.Lock }
 
 pub fn create(folder: Path, allowance: Size) {
-  io.make_folders(folder)
-  _lock = io.lock("{folder}/")
-  if not io.list_names(folder).all(name => file_trees.is_unfinished(name)) {
-    fail error.other("a new office needs an empty folder, and {folder} isn't one")
-  }
-
+  _lock = folders.start(folder, "a new office needs")
   save_catalog(folder, Catalog(allowance))
 }
 

@@ -3,10 +3,10 @@ import cli
 import error
 import io
 import ./catalog { Catalog }
+import ./folders
 import ./office
 import ./office/serving { Source }
 import ./outbox { MaxSize }
-import ./places { leads_into }
 import ./planner { total_size }
 import ./plans { Plan }
 import ./requests { Request }
@@ -91,20 +91,14 @@ fn plan(folder: Path, held: Size, out: Path?) -> Text {
 }
 
 fn save_plan(folder: Path, made: Plan, path: Path) {
-  if leads_into(path, folder) {
-    fail error.other("a plan can't be saved in the office's folder")
-  }
-
+  folders.check_outside(path, folder, what: "a plan", owner: "office")
   io.save(path, made.encode())
 }
 
 fn send(folder: Path, file: Path, out: Path, max_size: MaxSize) -> Text {
   request = read_request(file)
   source = Source.open(folder)
-  if leads_into(out, folder) {
-    fail error.other("parcels can't be saved in the office's folder")
-  }
-
+  folders.check_outside(out, folder, what: "parcels", owner: "office")
   count = outbox.fill(out, source, request, max_size)
   "sent {request.size()} bytes in {count} {if count == 1 { "parcel" } else { "parcels" }}\n"
 }

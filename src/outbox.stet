@@ -1,7 +1,6 @@
 // The folder that `send` fills with 1.parcel, 2.parcel and so on.
-import error
-import file_trees
 import io
+import ./folders
 import ./office/serving { Source }
 import ./parcels { Parcel, wrapping_size }
 import ./planner { Part }
@@ -43,7 +42,7 @@ pub fn fill(folder: Path, source: Source, request: Request, max_size: MaxSize) -
     wholes.push(source.read(step.part))
   }
 
-  _lock = start(folder)
+  _lock = folders.start(folder, "parcels need")
   var count = 0
   for done, step in request.wanted {
     invariant every i in 0..done, at: Int {
@@ -81,17 +80,6 @@ spec fn was_sent(part: Part, at: Int) -> Bool {
   any save(_, _, parcel) returned _ {
     parcel.part == part and 0 <= at - parcel.offset < parcel.contents.size
   }
-}
-
-// The lock keeps a second `send` from finding the folder empty too.
-fn start(folder: Path) -> io.Lock {
-  io.make_folders(folder)
-  lock = io.lock("{folder}/")
-  if not io.list_names(folder).all(name => file_trees.is_unfinished(name)) {
-    fail error.other("parcels need an empty folder, and {folder} isn't one")
-  }
-
-  lock
 }
 
 // There may be very many parcels, so `fill` syncs them all at once.

@@ -6,11 +6,11 @@
 // The rows and the steps share one file, so a step is applied and crossed off at the same moment.
 import bytes { Bytes }
 import error
-import file_trees
 import io
 import ./checked
 import ./downloads { Downloads, piece_size }
 import ./editions { Edition, Patch, Table }
+import ./folders
 import ./office/serving { Source }
 import ./parcels { Parcel }
 import ./planner { Part, end_of, reached }
@@ -46,13 +46,9 @@ pub fn read_state(folder: Path) -> State {
 
 // An empty or missing folder is a new ship, which holds edition 0.
 pub fn open_or_start(folder: Path) -> Ship {
-  io.make_folders(folder)
-  lock = io.lock("{folder}/")
+  lock = folders.make_and_lock(folder)
   state = load(folder) else {
-    if not io.list_names(folder).all(name => file_trees.is_unfinished(name)) {
-      fail error.other("a new ship needs an empty folder, and {folder} isn't one")
-    }
-
+    folders.check_empty(folder, "a new ship needs")
     State { held: Table.empty(), steps: [] }
   }
 

@@ -4,8 +4,8 @@ import cli
 import error
 import io
 import system
+import ./folders
 import ./parcels { Parcel }
-import ./places { leads_into }
 import ./planner { total_size }
 import ./plans { Plan }
 import ./requests { Request }
@@ -95,10 +95,7 @@ fn read_parcel(file: Path) -> Parcel {
 }
 
 fn save_request(folder: Path, request: Request, path: Path) {
-  if leads_into(path, folder) {
-    fail error.other("a request can't be saved in the ship's folder")
-  }
-
+  folders.check_outside(path, folder, what: "a request", owner: "ship")
   io.save(path, request.encode())
 }
 
