@@ -95,7 +95,7 @@ Ship is cli.Cli { folder as "FOLDER", command as "COMMAND" }
 
 fn run(side: Side, edit problems: List<LogLine>) {
   output = match side {
-    :office(given) => office_commands.run(given.folder.path(), given.command).into_bytes()
+    :office(given) => office_commands.run(given.folder.path(), given.command)
     :ship(given) => ship_commands.run(given.folder.path(), given.command, edit problems)
   }
 

@@ -1,4 +1,4 @@
-// The commands of the shore office. Each returns what it has to print.
+// The commands of the shore office. Each returns the bytes that it has to print.
 import cli
 import error
 import io
@@ -45,49 +45,56 @@ pub Starting is cli.Cli { allowance as "--allowance BYTES" }
 pub Planning is cli.Cli { out as "-o --out FILE" }
 pub Sending is cli.Cli { out as "-o --out DIR", max_size as "--max-size N" }
 
-pub fn run(folder: Path, command: Command) -> Text {
+pub fn run(folder: Path, command: Command) -> List<u8> {
   match command {
-    :init(starting) => {
-      office.create(folder, starting.allowance)
-      "started an office\n"
-    }
+    :init(starting) => init(folder, starting.allowance)
     :seal(csv) => seal(folder, csv.path())
-    :report(ship, edition) => {
-      office.change(folder, (edit shore) => shore.report(ship, edition))
-      "{ship} holds edition {edition}\n"
-    }
-    :retire(ship) => {
-      office.change(folder, (edit shore) => shore.retire(ship))
-      "retired {ship}\n"
-    }
-    :allow(bytes) => {
-      office.change(folder, (edit shore) => shore.allow(bytes))
-      "the shortcuts may take {bytes} bytes\n"
-    }
+    :report(ship, edition) => report(folder, ship, edition)
+    :retire(ship) => retire(folder, ship)
+    :allow(bytes) => allow(folder, bytes)
     :plan(edition, planning) => plan(folder, edition, planning.out?.path())
     :send(file, sending) => send(folder, file.path(), sending.out.path(), sending.max_size)
+    :export(edition) => export(folder, edition)
     :status => status(office.open_to_read(folder).catalog)
-    :export(edition) => {
-      shore = office.open_to_read(folder)
-      spreadsheet.format(shore.table_at(edition else shore.catalog.latest()).rows)
-    }
   }
 }
 
-fn seal(folder: Path, csv: Path) -> Text {
+fn init(folder: Path, allowance: Size) -> List<u8> {
+  office.create(folder, allowance)
+  "started an office\n".bytes
+}
+
+fn seal(folder: Path, csv: Path) -> List<u8> {
   text = io.read_text(csv)
   rows = spreadsheet.parse(text) catch e { fail error.other("{csv}: {e}") }
-  office.change(folder, (edit shore) => {
+  outcome = office.change(folder, (edit shore) => {
     patch =
       shore.seal(rows) else return "nothing has changed since edition {shore.catalog.latest()}\n"
     "sealed edition {patch.to}, in a patch of {patch.size} bytes\n"
   })
+
+  outcome.into_bytes()
 }
 
-fn plan(folder: Path, held: Size, out: Path?) -> Text {
+fn report(folder: Path, ship: Str, edition: Size) -> List<u8> {
+  office.change(folder, (edit shore) => shore.report(ship, edition))
+  "{ship} holds edition {edition}\n".into_bytes()
+}
+
+fn retire(folder: Path, ship: Str) -> List<u8> {
+  office.change(folder, (edit shore) => shore.retire(ship))
+  "retired {ship}\n".into_bytes()
+}
+
+fn allow(folder: Path, bytes: Size) -> List<u8> {
+  office.change(folder, (edit shore) => shore.allow(bytes))
+  "the shortcuts may take {bytes} bytes\n".into_bytes()
+}
+
+fn plan(folder: Path, held: Size, out: Path?) -> List<u8> {
   made = office.plan(folder, held)
   if out is some(path) { save_plan(folder, made, path) }
-  made.describe()
+  made.describe().into_bytes()
 }
 
 fn save_plan(folder: Path, made: Plan, path: Path) {
@@ -95,12 +102,16 @@ fn save_plan(folder: Path, made: Plan, path: Path) {
   io.save(path, made.encode())
 }
 
-fn send(folder: Path, file: Path, out: Path, max_size: MaxSize) -> Text {
+fn send(folder: Path, file: Path, out: Path, max_size: MaxSize) -> List<u8> {
   request = read_request(file)
   source = Source.open(folder)
   folders.check_outside(out, folder, what: "parcels", owner: "office")
   count = outbox.fill(out, source, request, max_size)
-  "sent {request.size()} bytes in {count} {if count == 1 { "parcel" } else { "parcels" }}\n"
+
+  // `with_noun` would write 1,014, but this count is in plain digits, like the bytes beside it and
+  // the last parcel's name.
+  parcels = count.with_noun("parcel", "parcels").replace(",", "")
+  "sent {request.size()} bytes in {parcels}\n".into_bytes()
 }
 
 fn read_request(file: Path) -> Request {
@@ -109,7 +120,12 @@ fn read_request(file: Path) -> Request {
   Request.decode(contents) else fail error.other("{file} isn't a plan or a request, or is damaged")
 }
 
-fn status(catalog: Catalog) -> Text {
+fn export(folder: Path, edition: Size?) -> List<u8> {
+  shore = office.open_to_read(folder)
+  spreadsheet.format(shore.table_at(edition else shore.catalog.latest()).rows).into_bytes()
+}
+
+fn status(catalog: Catalog) -> List<u8> {
   var text = "latest edition: {catalog.latest()}\n"
   text.add("sealed patches: {catalog.sealed.sum(sealed => sealed.patch.size)} bytes\n")
   if catalog.full_copy is some(part) { text.add("full copy: {part.size} bytes\n") }
@@ -124,5 +140,5 @@ fn status(catalog: Catalog) -> Text {
     text.add("  {ship}: edition {held}, {total_size(catalog.plan(held).steps)} bytes to download\n")
   }
 
-  text
+  text.into_bytes()
 }

@@ -1,5 +1,5 @@
-// The commands of a ship. Each returns what it has to print, and adds to `problems` whatever went
-// wrong without stopping it.
+// The commands of a ship. Each returns the bytes that it has to print, and adds to `problems`
+// whatever went wrong without stopping it.
 import cli
 import error
 import io
@@ -39,39 +39,30 @@ pub Command is cli.Cli
 pub Requesting is cli.Cli { out as "-o --out FILE" }
 
 pub fn run(folder: Path, command: Command, edit problems: List<LogLine>) -> List<u8> {
-  text = match command {
+  match command {
     :accept(plan) => accept(folder, plan.path())
-    :fetch(office, fetching) => {
-      var aboard = ship.open(folder)
-      fetched = aboard.fetch(office.path(), fetching.max_bytes)
-      "fetched {fetched} bytes\n{status(aboard)}"
-    }
-    :receive(files) => return receive(folder, files, edit problems)
-    :request(requesting) => {
-      request = ship.open(folder).request()
-      save_request(folder, request, requesting.out.path())
-      "requested {request.size()} bytes\n"
-    }
-    :apply(applying) => {
-      var aboard = ship.open(folder)
-      applied = aboard.apply(applying.max_steps)
-      applied.map(step => "applied {step}\n").join("") + status(aboard)
-    }
-    :export => spreadsheet.format(ship.read_state(folder).held.rows)
-    :status => status(ship.open(folder))
+    :fetch(office, fetching) => fetch(folder, office.path(), fetching.max_bytes)
+    :receive(files) => receive(folder, files, edit problems)
+    :request(requesting) => request(folder, requesting.out.path())
+    :apply(applying) => apply(folder, applying.max_steps)
+    :export => spreadsheet.format(ship.read_state(folder).held.rows).into_bytes()
+    :status => status(ship.open(folder)).into_bytes()
   }
-
-  text.into_bytes()
 }
 
-fn accept(folder: Path, file: Path) -> Text {
+fn accept(folder: Path, file: Path) -> List<u8> {
   plan = Plan.decode(io.read(file)) else fail error.other("{file} isn't a plan, or is damaged")
   var aboard = ship.open_or_start(folder)
   skipped = aboard.accept(plan)
-  skipped.map(step => "skipped {step}\n").join("") + status(aboard)
+  concat([skipped.map(step => "skipped {step}\n").join(""), status(aboard)])
 }
 
-// Returns bytes, since a skipped file's name needn't be UTF-8.
+fn fetch(folder: Path, office: Path, max_bytes: Size?) -> List<u8> {
+  var aboard = ship.open(folder)
+  fetched = aboard.fetch(office, max_bytes)
+  concat(["fetched {fetched} bytes\n", status(aboard)])
+}
+
 fn receive(folder: Path, files: [cli.File], edit problems: List<LogLine>) -> List<u8> {
   var aboard = ship.open(folder), received = 0, skipped = ""
   for file in files {
@@ -87,6 +78,8 @@ fn receive(folder: Path, files: [cli.File], edit problems: List<LogLine>) -> Lis
   }
 
   aboard.check_downloads(edit problems)
+
+  // A skipped file's name needn't be UTF-8, which is why the commands return bytes and not text.
   concat(["received {received} bytes\n", system.raw_name_bytes(skipped), status(aboard)])
 }
 
@@ -94,9 +87,21 @@ fn read_parcel(file: Path) -> Parcel {
   Parcel.decode(io.read(file)) else fail error.other("{file} isn't a parcel, or is damaged")
 }
 
-fn save_request(folder: Path, request: Request, path: Path) {
+fn request(folder: Path, out: Path) -> List<u8> {
+  made = ship.open(folder).request()
+  save_request(folder, made, out)
+  "requested {made.size()} bytes\n".into_bytes()
+}
+
+fn save_request(folder: Path, made: Request, path: Path) {
   folders.check_outside(path, folder, what: "a request", owner: "ship")
-  io.save(path, request.encode())
+  io.save(path, made.encode())
+}
+
+fn apply(folder: Path, max_steps: Size?) -> List<u8> {
+  var aboard = ship.open(folder)
+  applied = aboard.apply(max_steps)
+  concat([applied.map(step => "applied {step}\n").join(""), status(aboard)])
 }
 
 fn status(aboard: Ship) -> Text {
