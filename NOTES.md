@@ -48,6 +48,7 @@ None.
   They're removed when a change finishes.
 - A plan's bytes are those of its parts, and leave out the plan's own file.
 - A plan or a request never expires.
+- Parcels are named `1.parcel`, `2.parcel` and so on, and each carries bytes of one step.
 - `send` makes its folder only once it has every part that it needs, and does so even for 0 parcels. If
   it's cut off while it writes, it leaves some parcels there, so the next `send` needs another folder.
 
