@@ -10,7 +10,7 @@ office and each ship keep their data in a folder of their own.
   those that save its fleet most, within an **allowance** of bytes.
 - A **part** is a file that a ship can download: a patch, a shortcut or a **full copy** of an edition.
 - A **plan** lists the parts that take a ship to the latest edition in the fewest bytes. Each is one
-  **step**, which the ship downloads and then applies. It can stop and resume at any point.
+  **step**, which the ship downloads and then applies. It can stop and resume.
 - A **change** is one of the office's commands `seal`, `report`, `retire` and `allow`. Each of them
   chooses the shortcuts again.
 
@@ -92,8 +92,8 @@ A command exits with 1 if it refuses or fails, and with 2 for a wrong command li
 The proofs are about one run of a command, so they don't cover a crash, or another program that alters
 the folder.
 
-- **Patches.** A sealed patch turns the latest edition into the rows that were given, and reads back as
-  it was written. A seal never says that nothing has changed when a row has.
+- **Patches.** A sealed patch turns the latest edition into the rows that were given. A seal never says
+  that nothing has changed when a row has. Patches, parcels and requests read back as they were written.
 - **Shortcuts.** Every shortcut and full copy that the office writes gives exactly the rows that its sealed
   patches give in order, and names no row that ends as it began.
 - **The right edition.** A ship's table changes only by a part. A patch or a shortcut is refused unless the
@@ -143,7 +143,7 @@ These rules are only tested too:
   operation, and with two commands at once. A ship's status line is still true after a power cut.
 - **A fetch from a damaged office** does what it does at a healthy one, or names the sealed patch in its way.
 - **Changes mend parts and finish restores,** as described below.
-- **A stuck fetch or `send` doesn't hold up the office.**
+- **The office goes on working** while a fetch or a `send` is stuck.
 - **Mail can be lost, repeated, late or damaged,** and a ship still does what a plain model does.
 - **Commands print the right lines and counts,** tidy up, and keep `--out` out of their own folders.
 
@@ -201,8 +201,8 @@ allowance and the ships' reports are the backup's.
   office's patch or another ship's table.
 - `send` needs a missing or empty folder outside the office's, and a `--max-size` of at least 129. A request
   takes at most 128 bytes, plus 64 for each step left and 20 for each gap.
-- The office's `parts` folder can't be a link to another disk. A file of yours named `latest-N` in the
-  office's folder is taken for its mark, so it may be replaced or removed, or stop the office.
+- In the office's folder, `parts` can't be a link to another disk, and any file named `latest-N` is taken
+  for the mark.
 - Every change needs room on the disk, even `allow 0`. So does `plan`, even without `--out`.
 - A change writes a damaged or unreadable shortcut or full copy again, if the disk lets it.
 - **A damaged sealed patch can't be mended,** and edition 1's full copy is one. Until it's restored from a
@@ -237,7 +237,7 @@ have to be cheap to read.
   bytes again from every sealed patch between edition 1 and the part's end. It alters nothing there, so each
   such fetch does that anew. `send` gets its parts in the same way.
 
-Fetching a 55 MB full copy took under a second and 55 MB, or 1.2 s and 450 MB when it was made again.
+Making a 55 MB full copy again took 1.2 s and 450 MB.
 
 ## Where things are
 
